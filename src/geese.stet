@@ -1,0 +1,39 @@
+// How the geese choose where to fly. They're given a mumble and a view, and never the words that
+// were typed or the landmark that was meant.
+import ./landmark { Landmark }
+import ./sound { Noise, Sound }
+import ./speech { Mumble }
+import ./word { Word }
+
+// The fewest sounds that have to be changed, added or dropped for `sounds` to pass for `heard`.
+fn sounds_off(heard: [Noise], sounds: [Sound]) -> Int {
+  claim 0 <= result <= max(heard.size, sounds.size)
+
+  if heard.is_empty() or sounds.is_empty() { return max(heard.size, sounds.size) }
+  changed = sounds_off(heard[1..], sounds[1..])
+  if heard[0].could_be(sounds[0]) { return changed }
+  1 + min(changed, min(sounds_off(heard[1..], sounds), sounds_off(heard, sounds[1..])))
+}
+
+// The landmark's word that the geese would take these noises for.
+pub fn closest_word(heard: [Noise], landmark: Landmark) -> Word {
+  landmark.words().min_by(word => sounds_off(heard, word.sounds))
+    else panic("every landmark has words")
+}
+
+// How many sounds the whole mumble is from describing the landmark. 0 is a perfect match.
+pub fn mismatch(mumble: Mumble, landmark: Landmark) -> Int {
+  mumble.words.sum(heard => sounds_off(heard, closest_word(heard, landmark).sounds))
+}
+
+// Returns the position of the landmark that they fly to. `view` lists the nearest first.
+pub fn choose(mumble: Mumble, view: [Landmark]) -> Size uses nothing {
+  require not view.is_empty()
+  claim result < view.size
+
+  // Nothing in view matches better, and nothing nearer matches as well.
+  claim every other in view { mismatch(mumble, view[result]) <= mismatch(mumble, other) }
+  claim every nearer in view[..result] { mismatch(mumble, view[result]) < mismatch(mumble, nearer) }
+
+  view.find_min_by(landmark => mismatch(mumble, landmark)) else panic("the view isn't empty")
+}
