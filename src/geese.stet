@@ -21,9 +21,19 @@ pub fn closest_word(heard: [Noise], landmark: Landmark) -> Word {
     else panic("every landmark has words")
 }
 
+fn word_mismatch(heard: [Noise], landmark: Landmark) -> Int {
+  sounds_off(heard, closest_word(heard, landmark).sounds)
+}
+
+pub spec fn total_mismatch(mumble: Mumble, landmark: Landmark) -> Int {
+  mumble.words.sum(heard => word_mismatch(heard, landmark))
+}
+
 // How many sounds the whole mumble is from describing the landmark. 0 is a perfect match.
 pub fn mismatch(mumble: Mumble, landmark: Landmark) -> Int {
-  mumble.words.sum(heard => sounds_off(heard, closest_word(heard, landmark).sounds))
+  claim result == total_mismatch(mumble, landmark)
+
+  mumble.words.sum(heard => word_mismatch(heard, landmark))
 }
 
 // Returns the position of the landmark that they fly to. `view` lists the nearest first.
@@ -32,8 +42,13 @@ pub fn choose(mumble: Mumble, view: [Landmark]) -> Size uses nothing {
   claim result < view.size
 
   // Nothing in view matches better, and nothing nearer matches as well.
-  claim every other in view { mismatch(mumble, view[result]) <= mismatch(mumble, other) }
-  claim every nearer in view[..result] { mismatch(mumble, view[result]) < mismatch(mumble, nearer) }
+  claim every other in view {
+    total_mismatch(mumble, view[result]) <= total_mismatch(mumble, other)
+  }
+
+  claim every nearer in view[..result] {
+    total_mismatch(mumble, view[result]) < total_mismatch(mumble, nearer)
+  }
 
   view.find_min_by(landmark => mismatch(mumble, landmark)) else panic("the view isn't empty")
 }

@@ -1,0 +1,19 @@
+const boat = Landmark { condition: :cold, color: :red, thing: :boat }
+
+test "a decoy may spoil the plain name, but not the safe words" {
+  var leg = Leg.new(boat, [:ship])
+  goat = Landmark { condition: :calm, color: :white, thing: :goat }
+  expect leg.add_decoy(goat)
+  expect not leg.add_decoy(Landmark { ..goat, thing: :sheep })
+  expect not leg.add_decoy(boat)
+
+  expect leg.view() == [goat, boat]
+  expect leg.destination(Phrase { words: [:boat] }) == 0
+  expect leg.destination(Phrase { words: [:ship] }) == leg.target_position()
+}
+
+test "the safe words work, whatever decoys are offered" (decoys: [Landmark; 8]) {
+  var leg = Leg.new(boat, [:red, :boat])
+  for decoy in decoys { _ = leg.add_decoy(decoy) }
+  expect leg.view()[leg.destination(Phrase { words: [:red, :boat] })] == boat
+}
