@@ -1,0 +1,135 @@
+// Lays out a journey from a seed. This only searches for tricky landscapes. It's `Leg` that keeps
+// each of them solvable.
+import random { Rng }
+import ./landmark { Color, Condition, Landmark, Thing }
+import ./leg { Leg }
+import ./word { Word }
+
+// Each leg is the hardest of `draft_count` drafts.
+pub table Country | title: Str      | decoy_count: Size | breath: Size | draft_count: Size {
+  meadows         | "The Meadows"   | 2                 | 1            | 1
+  downs           | "The Downs"     | 3                 | 1            | 2
+  moors           | "The Moors"     | 4                 | 1            | 3
+  highlands       | "The Highlands" | 4                 | 2            | 4
+}
+
+const legs_per_country = 3
+pub const leg_count = legs_per_country * Country.all.size
+
+// Looking at more of these makes the legs harder, and more alike from one journey to the next.
+const candidates_per_decoy = 60
+
+pub fn country_of(leg_index: Size) -> Country {
+  require leg_index < leg_count
+
+  Country.all[leg_index / legs_per_country]
+}
+
+// Every journey starts with a boat that sounds like a goat, and ends at the lake.
+pub fn plan(seed: Int) -> List<Leg> {
+  var rng = random.new(seed)
+  var things = Thing.all.filter(thing => thing is not :boat | :lake)
+  rng.shuffle(edit things)
+  things[leg_count - 1] = :lake
+
+  var legs: List<Leg> = [first_leg()]
+  for index in 1..leg_count {
+    legs.push(tricky_leg(edit rng, things[index], country_of(index)))
+  }
+
+  legs
+}
+
+fn first_leg() -> Leg {
+  var leg = Leg.new(Landmark { condition: :wet, color: :red, thing: :boat }, [:ship])
+  for decoy in [
+    Landmark { condition: :calm, color: :white, thing: :goat },
+    Landmark { condition: :cold, color: :green, thing: :tent },
+  ] {
+    if not leg.add_decoy(decoy) { panic("the first leg's decoys don't sound like a ship") }
+  }
+
+  leg
+}
+
+fn tricky_leg(edit rng: Rng, thing: Thing, country: Country) -> Leg {
+  var drafts = List<Leg>()
+
+  while drafts.size < country.draft_count {
+    draft = draft_leg(edit rng, thing, country)
+    if is_puzzle(draft) { drafts.push(draft) }
+  }
+
+  drafts.min_by(draft => ease(draft)) else panic("there are drafts")
+}
+
+fn draft_leg(edit rng: Rng, thing: Thing, country: Country) -> Leg {
+  target = Landmark { ..random_landmark(edit rng), thing }
+  var leg = Leg.new(target, rng.sample(target.words()[1..], country.breath))
+  while leg.decoys.size < country.decoy_count {
+    var options = List<(Landmark, Leg)>()
+    for _ in 0..candidates_per_decoy {
+      decoy = random_landmark(edit rng)
+      var extended = copy leg
+      if belongs(decoy, leg) and extended.add_decoy(decoy) { options.push((decoy, extended)) }
+    }
+
+    // Where two spoil as many words, one that does it by sound beats one that looks the same.
+    best =
+      options.find_min_by(((decoy, extended)) => (ease(extended), shared_traits(decoy, target)))
+    if best is some(at) { leg = options[at].1 }
+  }
+
+  leg
+}
+
+fn random_landmark(edit rng: Rng) -> Landmark {
+  Landmark {
+    condition: Condition.all[rng.below(Condition.all.size)],
+    color: Color.all[rng.below(Color.all.size)],
+    thing: Thing.all[rng.below(Thing.all.size)],
+  }
+}
+
+// Keeps the landscape varied, so that the trouble comes from sounds and not from look-alikes.
+fn belongs(decoy: Landmark, leg: Leg) -> Bool {
+  shared_traits(decoy, leg.target) <= 1 and leg.decoys.all(other => other.thing != decoy.thing)
+}
+
+fn shared_traits(a: Landmark, b: Landmark) -> Int {
+  [a.thing == b.thing, a.color == b.color, a.condition == b.condition].count(is_same => is_same)
+}
+
+// The target's plain name has to mislead, and he has to need all of his breath.
+fn is_puzzle(leg: Leg) -> Bool {
+  words = leg.target.words()
+  not is_safe([words[0]], leg)
+    and (leg.breath() == 1 or words.all(word => not is_safe([word], leg)))
+}
+
+// How easy it is to hit on a safe description. Of the things that make it easy, the plain name
+// counts most, then single words, and then pairs.
+fn ease(leg: Leg) -> (Bool, Int, Int) {
+  words = leg.target.words()
+  var pair_count = 0
+  if leg.breath() > 1 {
+    for at, first in words {
+      pair_count += words[..at].count(word => is_safe([first, word], leg))
+    }
+  }
+
+  (is_safe([words[0]], leg), words.count(word => is_safe([word], leg)), pair_count)
+}
+
+// A quick way to tell whether words that are true of the target would lead the geese to it.
+fn is_safe(words: [Word], leg: Leg) -> Bool {
+  not leg.decoys.any(decoy => {
+    decoy_words = decoy.words()
+    words.all(word => decoy_words.any(other => are_twins(word, other)))
+  })
+}
+
+fn are_twins(a: Word, b: Word) -> Bool {
+  a.sounds.size == b.sounds.size
+    and every at in 0..a.sounds.size { a.sounds[at].blur == b.sounds[at].blur }
+}

@@ -1,0 +1,43 @@
+import ./speech { Phrase }
+
+fn reaches_target(words: [Word], leg: Leg) -> Bool {
+  leg.view()[leg.destination(Phrase { words })] == leg.target
+}
+
+fn check_route(legs: [Leg]) {
+  expect legs.size == 12
+  expect legs[0].target.thing == :boat and legs[11].target.thing == :lake
+  expect Set.of(legs.map(leg => leg.target.thing)).size == 12
+  expect legs.map(leg => leg.view().size) == [3, 3, 3, 4, 4, 4, 5, 5, 5, 5, 5, 5]
+  expect legs.map(leg => leg.breath()) == [1, 1, 1, 1, 1, 1, 1, 1, 1, 2, 2, 2]
+  for leg in legs {
+    words = leg.target.words()
+    expect reaches_target(leg.safe_words, leg)
+    expect not reaches_target([words[0]], leg)
+    if leg.breath() == 2 { expect not words.any(word => reaches_target([word], leg)) }
+  }
+}
+
+test "every leg can be solved, but not by its plain name or with breath to spare" {
+  check_route(plan(each(0..40)))
+}
+
+test "any number is a seed" {
+  check_route(plan(each(-1, Int.min_value(), Int.max_value())))
+}
+
+test "a seed always gives the same journey, and another seed gives another" {
+  views = plan(7).map(leg => leg.view())
+  expect plan(7).map(leg => leg.view()) == views
+  expect plan(8).map(leg => leg.view()) != views
+}
+
+test "the quick test for safe words agrees with the geese" {
+  for leg in plan(9) {
+    for first in leg.target.words() {
+      for second in leg.target.words() {
+        expect is_safe([first, second], leg) == reaches_target([first, second], leg)
+      }
+    }
+  }
+}
