@@ -50,9 +50,9 @@ fn edit_distance(heard: [Noise], sounds: [Sound]) -> Int {
 
 test "sounds are counted as in the textbook, for all pairs of words and any clear sound" {
   for said in Word.all {
-    // The last position is past the end of the word, so there nothing is clear.
     for sound in 0..=said.sounds.size {
-      heard = say([said], Spot { word: 0, sound }).words[0]
+      clear: Spot? = if sound < said.sounds.size { Spot { word: 0, sound } } else { none }
+      heard = say([said], clear).words[0]
       for word in Word.all {
         expect sounds_off(heard, word.sounds) == edit_distance(heard, word.sounds)
       }

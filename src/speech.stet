@@ -7,6 +7,11 @@ pub data Spot { word: Size, sound: Size }
 
 // `clear` is the one sound that he opens his mouth for, if there is one.
 pub data Phrase { words: List<Word>, clear: Spot? = none }
+  where if clear is some(spot) {
+    spot.word < words.size and spot.sound < words[spot.word].sounds.size
+  } else {
+    true
+  }
 
 // The noises of each word. This is all that the geese get.
 pub data Mumble { words: List<List<Noise>> }
