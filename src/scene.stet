@@ -1,8 +1,10 @@
 // Draws a leg's landscape, with each landmark's words beneath it.
 import extra/tui { Frame, Style }
 import ./art
+import ./geese
 import ./landmark { Landmark }
 import ./leg { Leg }
+import ./speech { Mumble }
 import ./word { Word }
 
 pub const width = 80
@@ -40,6 +42,16 @@ pub fn draw_landscape(edit frame: Frame, leg: Leg) {
 
     miles = (position + 1).with_noun("mile", "miles")
     put_centered(edit frame, middle, caption_row, miles, Style { dim: true })
+  }
+}
+
+// Shows how far the mumble was from each landmark, beside its distance.
+pub fn draw_mismatches(edit frame: Frame, leg: Leg, mumble: Mumble) {
+  for position, landmark in leg.view() {
+    mismatch = geese.mismatch(mumble, landmark)
+    caption = "{position + 1} mi, {if mismatch == 0 { "fits" } else { "{mismatch} off" }}"
+    style = if mismatch == 0 { Style { color: :cyan, bold: true } } else { Style { dim: true } }
+    put_centered(edit frame, column_of(leg, position), caption_row, caption, style)
   }
 }
 

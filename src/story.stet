@@ -1,0 +1,79 @@
+// The sentences that tell the player what has happened.
+import ./app { Notice }
+import ./geese
+import ./journey { Journey, Turn, clear_sound_cost, full_grip, wrong_turn_cost }
+import ./leg { Leg }
+import ./word { Word }
+
+// A heading, and up to four lines that each fit the screen.
+pub data Passage { heading: Text, lines: List<Text> }
+
+fn quoted(words: [Word]) -> Text { "“{words.map(word => word.name).join(" ")}”" }
+
+pub fn task(leg: Leg) -> Text {
+  "Send the geese to the {leg.target.name()}, in {leg.breath().with_noun("word", "words")}"
+}
+
+pub const open_mouth_warning =
+  "He will open his mouth for that sound, and lose {clear_sound_cost} grip."
+
+pub fn complaint(notice: Notice) -> Text {
+  match notice {
+    :unknown_word(spelling) => "Use the words under the landmarks. He doesn't know “{spelling}”."
+    :refused(:silent) => "The geese are waiting. Type a word first."
+    :refused(:out_of_breath) => "He hasn't the breath for that many words."
+    :refused(:last_grip) => "He'd fall! With so little grip, he has to keep his mouth shut."
+  }
+}
+
+pub fn verdict(leg: Leg, turn: Turn) -> Passage {
+  mumble = turn.phrase.mumble()
+  chosen = leg.view()[turn.destination]
+  understood = mumble.words.map(heard => geese.closest_word(heard, chosen))
+  var lines: List<Text> = [
+    "He meant {quoted(turn.phrase.words)}, and out came “{mumble.spelling()}”.",
+    "The geese took it for {quoted(understood)}, and flew to the {chosen.name()}.",
+  ]
+
+  if turn.phrase.clear is not none {
+    advice = if turn.is_right { " {quoted(leg.safe_words)} would have been free." } else { "" }
+    lines.push("Opening his mouth cost {clear_sound_cost} grip.{advice}")
+  }
+
+  if not turn.is_right {
+    is_tie = geese.mismatch(mumble, chosen) == geese.mismatch(mumble, leg.target)
+    reason = if is_tie { "It fit as well, and was nearer." } else { "It was the better fit." }
+    lines.push("{reason} The swerve back costs {wrong_turn_cost} grip.")
+  }
+
+  Passage { heading: if turn.is_right { "Honk! Right on course" } else { "Wrong turn!" }, lines }
+}
+
+pub fn ending(journey: Journey) -> Passage {
+  if journey.status() is :fallen {
+    leg = journey.leg()
+    return Passage {
+      heading: "He let go",
+      lines: [
+        "Down he tumbles, into a haystack. It will be a long walk.",
+        "He flew {journey.legs_done} of {journey.legs.size} legs.",
+        "{quoted(leg.safe_words)} would have done it, as he now says very clearly.",
+      ],
+    }
+  }
+
+  Passage {
+    heading: "Home!",
+    lines: [
+      "Splash. He spits out the stick, with {journey.grip} of {full_grip} grip to spare.",
+      praise(journey.grip),
+    ],
+  }
+}
+
+table praise(grip: Size) -> Str {
+  8     => "Not one slip. The geese will tell their goslings of the Great Mumbler."
+  5..=7 => "The geese agree that he's remarkably well spoken, for a turtle."
+  2..=4 => "His jaw aches, and he has no wish to see another stick."
+  else  => "He made it by the skin of his beak. Nobody mentions the flight again."
+}
