@@ -4,7 +4,10 @@ import ./draft { Draft, UnknownWord }
 import ./journey { Journey, Refusal, Turn }
 import ./route
 
-pub type Stage = typing | verdict(Turn) | ending
+pub const flight_beats = 18
+
+// A flight keeps the grip that he had before it, so that the screen needn't spoil the verdict.
+pub type Stage = typing | flight(Turn, grip_before: Size) | verdict(Turn) | ending
 
 // Why the last direction wasn't said.
 pub type Notice = unknown_word(Text) | refused(Refusal)
@@ -13,6 +16,8 @@ pub type App {
   pub readonly seed: Int,
   pub readonly journey: Journey,
   pub readonly stage: Stage = :typing,
+  // How long this stage has lasted. Only the animation depends on it.
+  pub readonly beat: Size = 0,
   pub readonly draft: Draft = Draft.new(),
   pub readonly notice: Notice? = none,
 }
@@ -22,11 +27,22 @@ pub fn App.new(seed: Int) -> App { App { seed, journey: Journey.new(route.plan(s
 pub fn App.press(edit self, key: Key) {
   match @stage {
     :typing => @edit_draft(key)
+    :flight(turn, _) => if key is :enter { @begin(:verdict(turn)) }
     :verdict(_) => if key is :enter {
-      @stage = if @journey.status() is :flying { :typing } else { :ending }
+      @begin(if @journey.status() is :flying { :typing } else { :ending })
     }
     :ending => if key is :enter { self = App.new(@seed +% 1) }
   }
+}
+
+pub fn App.tick(edit self) {
+  @beat += 1
+  if @stage is :flight(turn, _) and @beat > flight_beats { @begin(:verdict(turn)) }
+}
+
+fn App.begin(edit self, take stage: Stage) {
+  @stage = stage
+  @beat = 0
 }
 
 fn App.edit_draft(edit self, key: Key) {
@@ -43,6 +59,7 @@ fn App.edit_draft(edit self, key: Key) {
 
 // A direction that's refused stays on the line, to be mended.
 fn App.speak(edit self) {
+  grip_before = @journey.grip
   turn = @journey.say(@draft.phrase()) catch e {
     @notice = match e {
       UnknownWord(word) => Notice.unknown_word(word.spelling)
@@ -53,5 +70,5 @@ fn App.speak(edit self) {
   }
 
   @draft = Draft.new()
-  @stage = :verdict(turn)
+  @begin(:flight(turn, grip_before))
 }

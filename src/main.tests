@@ -14,7 +14,7 @@ test "Esc quits, and the terminal is put back" {
   // If the Esc were lost, the program would rightly keep running.
   run_as_written()
   Stdin.after(1s, "ship\r")
-  Stdin.after(2s, "\x1b")
+  Stdin.after(5s, "\x1b")
   expect main() == 0 and Terminal.mode is :normal
   expect Stdout.out.contains("Honk!")
 }

@@ -5,9 +5,12 @@ import ./app { App }
 import ./journey { full_grip }
 import ./route
 import ./scene { width }
+import ./sky
 import ./sound { Blur, Sound }
 import ./speech { Phrase }
 import ./story { Passage }
+
+const beat_length = 80ms
 
 const height = 24
 const scene_row = 1
@@ -29,6 +32,8 @@ pub fn show(edit app: App) {
     true
   })
 
+  if ui.every("beat", beat_length) { app.tick() }
+
   ui.canvas((edit frame) => {
     if frame.columns < width or frame.rows < height {
       frame.put(0, 0, "Please enlarge the window", plain)
@@ -44,33 +49,44 @@ pub fn show(edit app: App) {
 
 fn draw_game(edit page: Frame, app: App) {
   leg_index = match app.stage {
-    :verdict(turn) => turn.leg_index
+    :flight(turn, _) | :verdict(turn) => turn.leg_index
     :typing | :ending => min(app.journey.legs_done, app.journey.legs.size - 1)
   }
 
   leg = app.journey.legs[leg_index]
   var landscape = Frame.new((width, scene.height))
-  scene.draw_landscape(edit landscape, leg)
+  if app.stage is not :ending { scene.draw_landscape(edit landscape, leg) }
 
   match app.stage {
     :typing => {
+      sky.draw_flyers(edit landscape, width / 2, app.beat)
       draw_rule(edit page, panel_row, story.task(leg), accent)
       draw_draft(edit page, app)
       draw_keys(edit page, "Enter say it   ←→ pick one clear sound")
     }
+    :flight(turn, _) => {
+      sky.draw_flight(edit landscape, turn.phrase, scene.column_of(leg, turn.destination), app.beat)
+      draw_rule(edit page, panel_row, "The geese are listening", plain)
+      draw_keys(edit page, "Enter skip")
+    }
     :verdict(turn) => {
+      face = if turn.is_right { "(^=^)" } else { "(O=O)" }
+      sky.draw_flyers(edit landscape, scene.column_of(leg, turn.destination), app.beat, face)
       scene.draw_mismatches(edit landscape, leg, turn.phrase.mumble())
       draw_passage(edit page, story.verdict(leg, turn), turn.is_right)
       draw_keys(edit page, "Enter go on")
     }
     :ending => {
-      draw_passage(edit page, story.ending(app.journey), app.journey.status() is :home)
+      is_home = app.journey.status() is :home
+      sky.draw_ending(edit landscape, is_home, app.beat)
+      draw_passage(edit page, story.ending(app.journey), is_home)
       draw_keys(edit page, "Enter new journey")
     }
   }
 
   page.put_frame(0, scene_row, landscape)
-  draw_header(edit page, leg_index, app.journey.grip)
+  grip = if app.stage is :flight(_, grip_before) { grip_before } else { app.journey.grip }
+  draw_header(edit page, leg_index, grip)
   draw_chart(edit page)
   seed = " seed {app.seed} "
   page.put(width - 2 - seed.size, chart_row, seed, muted)

@@ -28,17 +28,29 @@ test "the mumble is shown as he types, but not where it would lead" {
 
 test "the geese hear goat for boat, and he tries the same leg again" {
   var player = Player.new()
-  screen = player.press("boat\r")
+  screen = player.press("boat\r\r")
   expect screen.contains("took it for “goat”, and flew to the calm white goat")
   expect screen.contains("1 mi, fits") and screen.contains("3 mi, fits")
   expect screen.contains("Grip 6") and screen.contains("was nearer")
   expect player.press("\r").contains("Leg 1 of 12")
 }
 
+test "the flight plays by itself, and doesn't give the verdict away" {
+  var player = Player.new()
+  var screen = player.press("boat\r")
+  for _ in 0..=app.flight_beats {
+    expect screen.contains("“goog!”") and screen.contains("Grip 8")
+    player.session.advance(beat_length)
+    screen = player.press("")
+  }
+
+  expect screen.contains("Wrong turn") and screen.contains("Grip 6")
+}
+
 test "a clear sound gets through, at a price" {
   var player = Player.new()
   expect player.press("boat{right}").contains("“Boog”")
-  screen = player.press("\r")
+  screen = player.press("\r\r")
   expect screen.contains("Right on course") and screen.contains("Grip 7")
   expect screen.contains("“ship” would have been free")
   expect player.press("\r").contains("Leg 2 of 12")
@@ -58,7 +70,7 @@ test "a mistake in typing is explained, and costs nothing" {
 
 test "a perfect journey ends at home, and another can begin" {
   var player = Player.new()
-  for _ in 0..12 { _ = player.press("{player.safe_words()}\r\r") }
+  for _ in 0..12 { _ = player.press("{player.safe_words()}\r\r\r") }
   expect player.press("").contains("Great Mumbler")
   screen = player.press("\r")
   expect screen.contains("Leg 1 of 12") and screen.contains("seed 2")
@@ -66,7 +78,7 @@ test "a perfect journey ends at home, and another can begin" {
 
 test "four wrong turns drop him, and he learns what would have worked" {
   var player = Player.new()
-  screen = player.press("boat\r\r".repeat(4))
+  screen = player.press("boat\r\r\r".repeat(4))
   expect screen.contains("He let go") and screen.contains("“ship” would have done it")
 }
 
