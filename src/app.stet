@@ -9,6 +9,9 @@ pub const flight_beats = 18
 // A flight keeps the grip that he had before it, so that the screen needn't spoil the verdict.
 pub type Stage = typing | flight(Turn, grip_before: Size) | verdict(Turn) | ending
 
+// What's in front of the game, and takes its keys.
+pub type Cover = rules | quit_question
+
 // Why the last direction wasn't said.
 pub type Notice = unknown_word(Text) | refused(Refusal)
 
@@ -20,18 +23,30 @@ pub type App {
   pub readonly beat: Size = 0,
   pub readonly draft: Draft = Draft.new(),
   pub readonly notice: Notice? = none,
+  pub readonly cover: Cover? = :rules,
+  pub readonly has_quit: Bool = false,
 }
 
 pub fn App.new(seed: Int) -> App { App { seed, journey: Journey.new(route.plan(seed)) } }
 
 pub fn App.press(edit self, key: Key) {
+  match (@cover, key) {
+    (some(:quit_question), :char('y' | 'Y')) => @has_quit = true
+    (some(_), _) => @cover = none
+    (none, :char('?')) => @cover = :rules
+    (none, :escape) => if @stage is :ending { @has_quit = true } else { @cover = :quit_question }
+    (none, _) => @play(key)
+  }
+}
+
+fn App.play(edit self, key: Key) {
   match @stage {
     :typing => @edit_draft(key)
     :flight(turn, _) => if key is :enter { @begin(:verdict(turn)) }
     :verdict(_) => if key is :enter {
       @begin(if @journey.status() is :flying { :typing } else { :ending })
     }
-    :ending => if key is :enter { self = App.new(@seed +% 1) }
+    :ending => if key is :enter { self = App { ..App.new(@seed +% 1), cover: none } }
   }
 }
 

@@ -10,11 +10,12 @@ with Env = FakeEnv.new(),
   Stdout, Console = FakeStdout.new(),
   Terminal = FakeTerminal.new()
 
-test "Esc quits, and the terminal is put back" {
-  // If the Esc were lost, the program would rightly keep running.
+test "Esc and y quit, and the terminal is put back" {
+  // If a key were lost, the program would rightly keep running.
   run_as_written()
-  Stdin.after(1s, "ship\r")
+  Stdin.after(1s, " ship\r")
   Stdin.after(5s, "\x1b")
+  Stdin.after(6s, "y")
   expect main() == 0 and Terminal.mode is :normal
   expect Stdout.out.contains("Honk!")
 }
@@ -35,4 +36,10 @@ test "the terminal is put back after SIGTERM" {
 test "it says so if there's no terminal" {
   Terminal.attached = false
   expect main() == 1 and Log.lines.any(line => line.contains("can't use the terminal"))
+}
+
+test "a seed that isn't a number is refused" {
+  run_as_written()
+  Env.arguments = ["--seed", "goose"]
+  expect main() == 2 and Log.lines.any(line => line.contains("--seed"))
 }

@@ -8,6 +8,22 @@ import ./word { Word }
 // A heading, and up to four lines that each fit the screen.
 pub data Passage { heading: Text, lines: List<Text> }
 
+pub const rules = """
+  Two geese are carrying a turtle home by a stick in his mouth. Only he knows
+  the way, and he has to say it through his teeth.
+
+  Type a word from under the » marked « landmark, and press Enter. The stick
+  blurs his sounds, so boat and goat both come out as “goog”. The geese fly
+  to whichever landmark has the words that best fit what they hear. If two
+  fit equally, they take the nearer, and his is always the farthest.
+
+  Look for a word that nothing else in view sounds like. There's always one,
+  or in the Highlands a pair. Trying words on the line is free.
+
+  Stuck? Pick one sound with ← and →, and he'll open his mouth to say it
+  clearly. That costs {clear_sound_cost} grip. A wrong turn costs {wrong_turn_cost}, and he only has {full_grip}.
+  """
+
 fn quoted(words: [Word]) -> Text { "“{words.map(word => word.name).join(" ")}”" }
 
 pub fn task(leg: Leg) -> Text {

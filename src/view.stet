@@ -28,7 +28,8 @@ const accent = Style { color: :yellow, bold: true }
 pub fn show(edit app: App) {
   ui.intercept_keys(event => {
     :key(key, :plain) = event else return false
-    if key is :escape { ui.quit() } else { app.press(key) }
+    app.press(key)
+    if app.has_quit { ui.quit() }
     true
   })
 
@@ -42,9 +43,32 @@ pub fn show(edit app: App) {
     }
 
     var page = Frame.new((width, height))
-    draw_game(edit page, app)
+    if app.cover is some(:rules) {
+      draw_rules(edit page, app.beat)
+    } else {
+      draw_game(edit page, app)
+    }
+
+    if app.cover is some(:quit_question) {
+      page.put(
+        0,
+        keys_row,
+        "   Give up this journey? Press y to quit, or any other key to fly on.".pad_end(width),
+        bad,
+      )
+    }
+
     frame.put_frame((frame.columns - width) / 2, (frame.rows - height) / 2, page)
   })
+}
+
+fn draw_rules(edit page: Frame, beat: Size) {
+  var banner = Frame.new((width, 4))
+  sky.draw_flyers(edit banner, width / 2, beat)
+  page.put_frame(0, 1, banner)
+  scene.put_centered(edit page, width / 2, 6, "TURTLE WITH HIS MOUTH FULL", accent)
+  for row, line in story.rules.lines() { page.put(2, 8 + row, line, plain) }
+  scene.put_centered(edit page, width / 2, 22, "Press any key", muted)
 }
 
 fn draw_game(edit page: Frame, app: App) {
@@ -168,4 +192,6 @@ fn draw_chart(edit page: Frame) {
   }
 }
 
-fn draw_keys(edit page: Frame, keys: Str) { page.put(3, keys_row, "{keys}   Esc quit", muted) }
+fn draw_keys(edit page: Frame, keys: Str) {
+  page.put(3, keys_row, "{keys}   ? rules   Esc quit", muted)
+}

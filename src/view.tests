@@ -4,8 +4,11 @@ const right = "\x1b[C"
 
 type Player { app: App, session: ui.Session }
 
+// Starts just past the rules.
 fn Player.new(seed: Int = 1, size: (Int, Int) = (80, 24)) -> Player {
-  Player { app: App.new(seed), session: ui.Session.new(size) }
+  var player = Player { app: App.new(seed), session: ui.Session.new(size) }
+  _ = player.press("\r")
+  player
 }
 
 // Returns the text on the screen after these keys.
@@ -85,4 +88,47 @@ test "four wrong turns drop him, and he learns what would have worked" {
 test "a small window asks to be enlarged" {
   var player = Player.new(size: each((79, 24), (80, 23)))
   expect player.press("").contains("enlarge")
+}
+
+test "the rules can be read in full, without losing what was typed" {
+  var player = Player.new()
+  screen = player.press("boat?")
+  expect story.rules.lines().all(line => screen.contains(line))
+  expect player.press("x").contains("“goog”")
+}
+
+test "Esc asks before it ends a journey" {
+  var player = Player.new()
+  expect player.press("\x1b").contains("Give up")
+  expect not player.press("n").contains("Give up") and not player.session.has_quit()
+  _ = player.press("\x1b")
+  _ = player.press("y")
+  expect player.session.has_quit()
+}
+
+type Move = safe_words | other_word(u8) | keys(u8) | wait
+
+test "whatever is pressed, only saying something changes his grip or his place" (
+  moves: [Move; 40],
+) {
+  keys = ["\r", "\r\r\r", right, "\x1b[D", "\x7f", " ", "?", "\x1b", "é", "z".repeat(90)]
+  var player = Player.new()
+  for move in moves {
+    before = copy player.app.journey
+    leg = before.legs[min(before.legs_done, 11)]
+    pressed: Text = match move {
+      :safe_words => "{leg.safe_words.map(word => word.name).join(" ")}\r\r\r"
+      :other_word(at) => leg.target.words()[at % leg.target.words().size].name
+      :keys(at) => keys[at % keys.size]
+      :wait => ""
+    }
+
+    player.session.advance(beat_length)
+    screen = player.press(pressed)
+    expect screen.contains("Grip") or screen.contains("Press any key")
+    if not pressed.contains("\r") {
+      expect player.app.journey.grip == before.grip
+      expect player.app.journey.legs_done == before.legs_done
+    }
+  }
 }

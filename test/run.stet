@@ -28,10 +28,14 @@ fn main() {
   :started(child) = exec.start(program, options) else panic("it didn't start")
   terminal = Exec.stream(child, :input) else panic("it has no terminal")
   var screen = tui.Pane.new(80, 24, 0)
+  wait_for(terminal, edit screen, "Press any key")
+  terminal.add(" ".bytes)
   wait_for(terminal, edit screen, "Send the geese")
   terminal.add("ship\r".bytes)
   wait_for(terminal, edit screen, "Right on course")
   terminal.add("\x1b".bytes)
+  wait_for(terminal, edit screen, "Give up")
+  terminal.add("y".bytes)
 
   // Read to the end, since it can't end while the terminal's buffer is full.
   while tasks.limit_waits(10s, () => terminal.next()) is not none {}
