@@ -24,6 +24,8 @@ pub const rules = """
   clearly. That costs {clear_sound_cost} grip. A wrong turn costs {wrong_turn_cost}, and he only has {full_grip}.
   """
 
+pub const quit_question = "Give up this journey? Press y to quit, or any other key to fly on."
+
 fn quoted(words: [Word]) -> Text { "“{words.map(word => word.name).join(" ")}”" }
 
 pub fn task(leg: Leg) -> Text {

@@ -26,6 +26,20 @@ const bad = Style { color: :red, bold: true }
 const accent = Style { color: :yellow, bold: true }
 
 pub fn show(edit app: App) {
+  ui.with_size((columns, rows) => {
+    // The game waits, since a key pressed at a landscape that can't be seen could cost grip.
+    if columns < width or rows < height {
+      return ui.text("Please enlarge the window to {width} by {height}, or press Ctrl-C to quit.")
+    }
+
+    take_input(edit app)
+    ui.canvas(
+      (edit frame) => frame.put_frame((columns - width) / 2, (rows - height) / 2, page_of(app))
+    )
+  })
+}
+
+fn take_input(edit app: App) {
   ui.intercept_keys(event => {
     :key(key, :plain) = event else return false
     app.press(key)
@@ -34,32 +48,20 @@ pub fn show(edit app: App) {
   })
 
   if ui.every("beat", beat_length) { app.tick() }
+}
 
-  ui.canvas((edit frame) => {
-    if frame.columns < width or frame.rows < height {
-      frame.put(0, 0, "Please enlarge the window", plain)
-      frame.put(0, 1, "to {width} by {height}.", plain)
-      return
-    }
-
-    var page = Frame.new((width, height))
-    if app.cover is some(:rules) {
-      draw_rules(edit page, app.beat)
-    } else {
+fn page_of(app: App) -> Frame {
+  var page = Frame.new((width, height))
+  match app.cover {
+    none => draw_game(edit page, app)
+    some(:rules) => draw_rules(edit page, app.beat)
+    some(:quit_question) => {
       draw_game(edit page, app)
+      page.put(3, keys_row, story.quit_question.pad_end(width), bad)
     }
+  }
 
-    if app.cover is some(:quit_question) {
-      page.put(
-        0,
-        keys_row,
-        "   Give up this journey? Press y to quit, or any other key to fly on.".pad_end(width),
-        bad,
-      )
-    }
-
-    frame.put_frame((frame.columns - width) / 2, (frame.rows - height) / 2, page)
-  })
+  page
 }
 
 fn draw_rules(edit page: Frame, beat: Size) {

@@ -5,8 +5,8 @@ const right = "\x1b[C"
 type Player { app: App, session: ui.Session }
 
 // Starts just past the rules.
-fn Player.new(seed: Int = 1, size: (Int, Int) = (80, 24)) -> Player {
-  var player = Player { app: App.new(seed), session: ui.Session.new(size) }
+fn Player.new() -> Player {
+  var player = Player { app: App.new(1), session: ui.Session.new((80, 24)) }
   _ = player.press("\r")
   player
 }
@@ -85,9 +85,13 @@ test "four wrong turns drop him, and he learns what would have worked" {
   expect screen.contains("He let go") and screen.contains("“ship” would have done it")
 }
 
-test "a small window asks to be enlarged" {
-  var player = Player.new(size: each((79, 24), (80, 23)))
-  expect player.press("").contains("enlarge")
+test "the game waits while the window is too small" {
+  var player = Player.new()
+  player.session.resize(each((79, 24), (80, 23), (20, 5)))
+  expect player.press("boat\r").contains("enlarge")
+  player.session.resize((120, 40))
+  screen = player.press("")
+  expect screen.contains("Send the geese") and screen.contains("Grip 8")
 }
 
 test "the rules can be read in full, without losing what was typed" {
