@@ -1,0 +1,16 @@
+import ./landmark { Landmark }
+import ./speech { Phrase, Spot }
+
+test "a verdict fits its four rows of the screen" (
+  words: [Word; 2],
+  target: Landmark,
+  decoy: Landmark,
+  is_mouth_open: Bool,
+) {
+  var leg = Leg.new(target, target.words().last_items(2))
+  _ = leg.add_decoy(decoy)
+  var journey = Journey.new([leg])
+  clear: Spot? = if is_mouth_open { Spot { word: 0, sound: 0 } } else { none }
+  lines = verdict(leg, journey.say(Phrase { words, clear })).lines
+  expect lines.size <= 4 and lines.all(line => line.char_count() <= 77)
+}
