@@ -9,6 +9,10 @@ import ./word { Word }
 fn sounds_off(heard: [Noise], sounds: [Sound]) -> Int {
   claim 0 <= result <= max(heard.size, sounds.size)
 
+  // A word fits perfectly just when every one of its sounds could be the one that was heard.
+  claim (result == 0)
+    == (heard.size == sounds.size and every at in 0..heard.size { heard[at].could_be(sounds[at]) })
+
   if heard.is_empty() or sounds.is_empty() { return max(heard.size, sounds.size) }
   changed = sounds_off(heard[1..], sounds[1..])
   if heard[0].could_be(sounds[0]) { return changed }

@@ -39,7 +39,11 @@ pub fn Leg.add_decoy(edit self, decoy: Landmark) -> Bool {
 pub fn Leg.breath(self) -> Size { @safe_words.size }
 
 // Every visible landmark, nearest first.
-pub fn Leg.view(self) -> List<Landmark> { @decoys + [@target] }
+pub fn Leg.view(self) -> List<Landmark> {
+  claim result[@target_position()] == @target
+
+  @decoys + [@target]
+}
 
 pub fn Leg.target_position(self) -> Size { @decoys.size }
 
