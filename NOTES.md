@@ -12,3 +12,14 @@
 4. Every landmark that I have to reach has a true description that gets me there with my mouth shut.
 5. Opening my mouth makes just one sound clear, and always costs grip.
 6. I lose grip only by opening my mouth or by a wrong turn, and never by a typing mistake.
+
+## Other rules that a player would notice
+- The required landmark is always the farthest, so a tie is always a wrong turn.
+- The geese match each mumbled word to a landmark's closest word, counting sounds changed, added or dropped, and add up the counts. Word order doesn't matter.
+- Any word in the vocabulary may be said, even if it's true of nothing in view. Other words, and more words than he has breath for, are refused.
+- After a wrong turn he tries the same landscape again. Grip never comes back.
+- With 1 grip left, he refuses to open his mouth.
+- Editing the line drops the choice of a clear sound.
+- The first leg is always the boat and the goat, and the last ends at a lake. A new journey after an ending uses the next seed.
+- While the window is too small, the game waits and ignores its keys.
+- Nothing is saved.
