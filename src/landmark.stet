@@ -56,7 +56,15 @@ pub table Condition | words: [Word] {
 
 pub data Landmark { condition: Condition, color: Color, thing: Thing }
 
-pub fn Landmark.words(self) -> List<Word> { @thing.words + @color.words + @condition.words }
+pub fn Landmark.words(self) -> List<Word> {
+  claim not result.is_empty()
+  claim every word: Word {
+    result.has(word)
+      == (@thing.words.has(word) or @color.words.has(word) or @condition.words.has(word))
+  }
+
+  @thing.words + @color.words + @condition.words
+}
 
 pub fn Landmark.name(self) -> Text { "{@condition.name} {@color.name} {@thing.name}" }
 
