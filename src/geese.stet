@@ -2,12 +2,18 @@
 // were typed or the landmark that was meant.
 import ./landmark { Landmark }
 import ./sound { Noise, Sound }
-import ./speech { Mumble }
+import ./speech { Mumble, Phrase }
 import ./word { Word }
 
 // The fewest sounds that have to be changed, added or dropped for `sounds` to pass for `heard`.
 // This is the textbook definition, which tries all three at every step.
 spec fn fewest_edits(heard: [Noise], sounds: [Sound]) -> Int {
+  claim 0 <= result <= max(heard.size, sounds.size)
+
+  // A word fits perfectly just when every one of its sounds could be the one that was heard.
+  claim (result == 0)
+    == (heard.size == sounds.size and every at in 0..heard.size { heard[at].could_be(sounds[at]) })
+
   if heard.size == 0 or sounds.size == 0 { return heard.size + sounds.size }
   is_same = heard[0] == :clear(sounds[0]) or heard[0] == :blurred(sounds[0].blur)
   min(
@@ -30,11 +36,6 @@ proof fn one_sound_is_one_edit(heard: [Noise], sounds: [Sound]) {
 // Counts the fewest edits, with a shortcut: where the first sounds match, it's best to keep them.
 fn sounds_off(heard: [Noise], sounds: [Sound]) -> Int {
   claim result == fewest_edits(heard, sounds)
-  claim 0 <= result <= max(heard.size, sounds.size)
-
-  // A word fits perfectly just when every one of its sounds could be the one that was heard.
-  claim (result == 0)
-    == (heard.size == sounds.size and every at in 0..heard.size { heard[at].could_be(sounds[at]) })
 
   if heard.is_empty() or sounds.is_empty() { return max(heard.size, sounds.size) }
   proof one_sound_is_one_edit(heard[1..], sounds)
@@ -97,4 +98,14 @@ pub fn choose(mumble: Mumble, view: [Landmark]) -> Size uses nothing {
   }
 
   view.find_min_by(landmark => mismatch(mumble, landmark)) else panic("the view isn't empty")
+}
+
+// Mumbling never makes a true description fit badly, whichever sound is clear.
+pub proof fn true_words_fit_perfectly(phrase: Phrase, landmark: Landmark) {
+  require every word in phrase.words { landmark.words().has(word) }
+  claim total_mismatch(phrase.mumble(), landmark) == 0
+
+  mumble = phrase.mumble()
+  prove every at, word in phrase.words { fewest_edits(mumble.words[at], word.sounds) == 0 }
+  prove every at, _ in phrase.words { best_fit(mumble.words[at], landmark.words()) == 0 }
 }

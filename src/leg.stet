@@ -23,12 +23,18 @@ spec fn tells_apart(words: [Word], target: Landmark, decoy: Landmark) -> Bool {
 // Starts with the target alone in the landscape.
 pub fn Leg.new(target: Landmark, safe_words: [Word]) -> Leg {
   require safe_words.size > 0, safe_words.all(word => target.words().has(word))
+  claim result.target == target and result.safe_words == safe_words and result.decoys.is_empty()
 
   Leg { target, decoys: [], safe_words }
 }
 
-// Returns false, and changes nothing, if the safe words would no longer work.
+// Puts the decoy beyond the others. Returns false, and changes nothing, if the safe words would no
+// longer work.
 pub fn Leg.add_decoy(edit self, decoy: Landmark) -> Bool {
+  claim result == tells_apart(@safe_words, @target, decoy)
+  claim @decoys == if result { old @decoys + [decoy] } else { old @decoys }
+  claim @target == old @target and @safe_words == old @safe_words
+
   mumble = Phrase { words: @safe_words }.mumble()
   if geese.mismatch(mumble, decoy) <= geese.mismatch(mumble, @target) { return false }
   @decoys.push(decoy)
@@ -40,7 +46,15 @@ pub fn Leg.breath(self) -> Size { @safe_words.size }
 
 // Every visible landmark, nearest first.
 pub fn Leg.view(self) -> List<Landmark> {
-  claim result[@target_position()] == @target
+  // The decoys keep their order, the target is the farthest, and there's nothing else.
+  claim result.size == @decoys.size + 1
+  claim every position, decoy in @decoys { result[position] == decoy }
+  claim @target_position() == result.size - 1 and result[@target_position()] == @target
+
+  // No wrong turn is charged for something that looks just like the target.
+  claim every position, landmark in result {
+    (landmark == @target) == (position == @target_position())
+  }
 
   @decoys + [@target]
 }
@@ -50,6 +64,13 @@ pub fn Leg.target_position(self) -> Size { @decoys.size }
 // The position in the view that the geese fly to when he says this.
 pub fn Leg.destination(self, phrase: Phrase) -> Size uses nothing {
   claim result == geese.choose(phrase.mumble(), @view())
+  claim result <= @target_position()
+
+  // They reach the target just when it fits better than every decoy, so a tie is a wrong turn.
+  claim (result == @target_position()) == every decoy in @decoys {
+    geese.total_mismatch(phrase.mumble(), @target) < geese.total_mismatch(phrase.mumble(), decoy)
+  }
+
   claim if phrase.words == @safe_words and phrase.clear is none { result == @target_position() }
 
   geese.choose(phrase.mumble(), @view())

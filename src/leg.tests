@@ -17,3 +17,13 @@ test "the safe words work, whatever decoys are offered" (decoys: [Landmark; 8]) 
   for decoy in decoys { _ = leg.add_decoy(decoy) }
   expect leg.view()[leg.destination(Phrase { words: [:red, :boat] })] == boat
 }
+
+test "decoys stay in the order that they were added, and the nearest wins a tie" {
+  goat = Landmark { condition: :calm, color: :white, thing: :goat }
+  toad = Landmark { ..goat, thing: :toad }
+  (near, far) = each((goat, toad), (toad, goat))
+  var leg = Leg.new(boat, [:ship])
+  expect leg.add_decoy(near) and leg.add_decoy(far)
+  expect leg.view() == [near, far, boat]
+  expect leg.destination(Phrase { words: [each(Word.boat, :goat, :toad)] }) == 0
+}
