@@ -2,14 +2,46 @@
 import ./speech { Phrase, Spot }
 import ./word { Word }
 
-pub type Draft { pub readonly text: Text = "", clear: Spot? = none }
+pub type Draft { pub readonly text: Text = "", pub readonly clear: Spot? = none }
+  claim every byte in @text.bytes { byte is 'a'..='z' | ' ' }
 
 pub data UnknownWord { spelling: Text }
 
+// Whether the line has exactly these words, in this order.
+pub spec fn spells(line: Str, words: [Word]) -> Bool {
+  parts = line.word_list()
+  parts.size == words.size and every at, word in words { word.name.bytes == parts[at] }
+}
+
+spec fn is_word(spelling: [u8]) -> Bool {
+  any word: Word { word.name.bytes == spelling }
+}
+
+pub spec fn is_well_spelled(line: Str) -> Bool {
+  every part in line.word_list() { is_word(part) }
+}
+
 pub fn Draft.new() -> Draft { Draft {} }
+
+// A letter is added in lower case, and a space only after a word. Nothing else changes the draft.
+pub spec fn is_after_char(before: Draft, char: Char, after: Draft) -> Bool {
+  line = before.text.bytes
+  if char is 'a'..='z' | 'A'..='Z'
+      or (char == ' ' and line.size > 0 and line[line.size - 1] != ' ') {
+    after.text.bytes == line + [u8(Int(char)).lower_ascii()] and after.clear is none
+  } else {
+    after == before
+  }
+}
+
+pub spec fn is_after_backspace(before: Draft, after: Draft) -> Bool {
+  after.text.bytes == before.text.bytes[..max(before.text.size - 1, 0)] and after.clear is none
+}
 
 // Any edit shuts his mouth again, so that grip isn't spent on a sound that has moved.
 pub fn Draft.type_char(edit self, char: Char) {
+  claim is_after_char(old self, char, self)
+
   letter = char.lower_ascii()
   starts_word = letter == ' ' and not @text.is_empty() and not @text.ends_with(" ")
   if letter is 'a'..='z' or starts_word {
@@ -19,12 +51,16 @@ pub fn Draft.type_char(edit self, char: Char) {
 }
 
 pub fn Draft.backspace(edit self) {
+  claim is_after_backspace(old self, self)
+
   _ = @text.pop()
   @clear = none
 }
 
 // Moves the clear sound along the phrase. Past either end, his mouth is shut.
 pub fn Draft.move_clear(edit self, step: Int) {
+  claim @text == old @text
+
   var choices: List<Spot?> = [none]
   for at, word in @known_words() {
     for sound in 0..word.sounds.size { choices.push(Spot { word: at, sound }) }
@@ -34,15 +70,48 @@ pub fn Draft.move_clear(edit self, step: Int) {
   @clear = choices[(current + step).floor_mod(choices.size)]
 }
 
-fn Draft.known_words(self) -> List<Word> { @text.words().filter_map(part => Word.from_name(part)) }
+fn Draft.known_words(self) -> List<Word> {
+  claim if is_well_spelled(@text) { spells(@text, result) }
+
+  parts = @text.words().list()
+  prove if is_well_spelled(@text) {
+    every part in parts { Word.from_name(part) is some(word) and word.name == part }
+  }
+
+  proof no_known_word_is_dropped(parts)
+  parts.filter_map(part => Word.from_name(part))
+}
 
 // The phrase so far, without any word that's unfinished or misspelled.
 pub fn Draft.preview(self) -> Phrase { Phrase { words: @known_words(), clear: @clear } }
 
 pub fn Draft.phrase(self) -> Phrase {
-  for part in @text.words() {
+  // The words on the line are the words said, and a misspelled one is never skipped or guessed at.
+  claim succeeds == is_well_spelled(@text)
+  claim if succeeds { spells(@text, result.words) and result.clear == @clear }
+  claim if succeeds { result == @preview() }
+
+  for at, part in @text.words().list() {
+    invariant every done in 0..at { is_word(@text.word_list()[done]) }
+
+    proof every_word_is_found(part)
     if Word.from_name(part) is none { fail UnknownWord { spelling: part } }
   }
 
   @preview()
+}
+
+proof fn every_word_is_found(part: Str) {
+  claim is_word(part) == (Word.from_name(part) is not none)
+
+  prove every word: Word { Word.from_name(word.name) == word }
+}
+
+proof fn no_known_word_is_dropped(parts: [Str]) {
+  spec words = parts.filter_map(part => Word.from_name(part))
+  claim if every part in parts { Word.from_name(part) is not none } {
+    words.size == parts.size and every at, word in words { word.name == parts[at] }
+  }
+
+  if parts.size > 0 { no_known_word_is_dropped(parts[..parts.size - 1]) }
 }

@@ -44,3 +44,18 @@ test "what's said is what was previewed" (choices: List<u8>) {
   phrase = draft.phrase() catch _ { return }
   expect phrase == preview and phrase.words.size == draft.text.words().count()
 }
+
+test "every word can be typed, and either arrow reaches each of its sounds in turn" {
+  word = each(Word.all)
+  expect typed(word.name.upper_ascii()).phrase() == Phrase { words: [word] }
+  for sound in 0..word.sounds.size {
+    phrase = Phrase { words: [word], clear: Spot { word: 0, sound } }
+    expect typed(word.name + ">".repeat(sound + 1)).phrase() == phrase
+    expect typed(word.name + "<".repeat(word.sounds.size - sound)).phrase() == phrase
+  }
+}
+
+test "the arrows pass over a misspelled word, and the first such word is named" {
+  expect heard("reed boat gaot>") == "Boog"
+  expect typed("reed boat gaot>").phrase() fails UnknownWord { spelling: "reed" }
+}
