@@ -1,7 +1,7 @@
 // What the player is doing, and what each key does about it. This knows nothing about the screen.
 import extra/tui { Key }
-import ./draft { Draft, UnknownWord }
-import ./journey { Journey, Refusal, Turn }
+import ./draft { Draft, UnknownWord, is_after_backspace, is_after_char, is_well_spelled, spells }
+import ./journey { Journey, Refusal, Turn, is_after_turn }
 import ./route
 
 pub const flight_beats = 18
@@ -26,10 +26,69 @@ pub type App {
   pub readonly cover: Cover? = :rules,
   pub readonly has_quit: Bool = false,
 }
+  claim suits(@stage, @journey)
+  // Nothing that's pressed between directions gets into the next one.
+  claim if @stage is not :typing { @draft.text.is_empty() and @draft.clear is none }
+  // Only a key can change the journey or the line. Time can't, and nor can a method that's added.
+  claim every pub method except [press] {
+    identical(@journey, old @journey) and @draft == old @draft
+  }
+
+// He's only asked for a direction while he's flying, and there's no ending until he isn't.
+spec fn suits(stage: Stage, journey: Journey) -> Bool {
+  match stage {
+    :typing => journey.status() is :flying
+    :ending => journey.status() is not :flying
+    :flight(_, _) | :verdict(_) => true
+  }
+}
 
 pub fn App.new(seed: Int) -> App { App { seed, journey: Journey.new(route.plan(seed)) } }
 
+// Whether the line is free of typing mistakes, and he has the breath and the grip to say it.
+spec fn can_say(draft: Draft, journey: Journey) -> Bool {
+  leg = journey.legs.get(journey.legs_done) else return false
+  is_well_spelled(draft.text)
+    and 1 <= draft.text.word_list().size <= leg.breath()
+    and (draft.clear is none or journey.grip > 1)
+}
+
 pub fn App.press(edit self, key: Key) {
+  spec before = old self
+  spec is_typing = before.cover is none and before.stage is :typing
+  spec speaks = key is :enter and is_typing and can_say(before.draft, before.journey)
+  spec restarts = key is :enter and before.cover is none and before.stage is :ending
+
+  // Enter says just the words on the line, once, with just the sound that was picked made clear.
+  claim if speaks {
+    @stage is :flight(turn, grip_before)
+      and spells(before.draft.text, turn.phrase.words)
+      and turn.phrase.clear == before.draft.clear
+      and is_after_turn(before.journey, turn, @journey)
+      and grip_before == before.journey.grip
+  }
+
+  claim if restarts { @journey.legs_done == 0 and @journey.grip == 8 }
+
+  // No other key, and no typing mistake, changes his grip, his place or the landscapes.
+  claim speaks or restarts or identical(@journey, before.journey)
+
+  // Until it's said, the line changes only as it's typed.
+  claim speaks or match (is_typing, key) {
+    (true, :char(char)) => is_after_char(before.draft, char, @draft)
+    (true, :backspace) => is_after_backspace(before.draft, @draft)
+    (true, :left | :right) => @draft.text == before.draft.text
+    else => @draft == before.draft
+  }
+
+  // The player is never stuck: typing the safe words gets him on, for free.
+  claim if key is :enter
+      and is_typing
+      and before.draft.clear is none
+      and spells(before.draft.text, before.journey.leg().safe_words) {
+    @journey.legs_done == before.journey.legs_done + 1 and @journey.grip == before.journey.grip
+  }
+
   match (@cover, key) {
     (some(:quit_question), :char('y' | 'Y')) => @has_quit = true
     (some(_), _) => @cover = none
@@ -56,11 +115,15 @@ pub fn App.tick(edit self) {
 }
 
 fn App.begin(edit self, take stage: Stage) {
+  proved require @stage is not :typing and suits(stage, @journey)
+
   @stage = stage
   @beat = 0
 }
 
 fn App.edit_draft(edit self, key: Key) {
+  proved require @stage is :typing
+
   @notice = none
   match key {
     :char(char) => @draft.type_char(char)
@@ -74,6 +137,8 @@ fn App.edit_draft(edit self, key: Key) {
 
 // A direction that's refused stays on the line, to be mended.
 fn App.speak(edit self) {
+  proved require @stage is :typing
+
   grip_before = @journey.grip
   turn = @journey.say(@draft.phrase()) catch e {
     @notice = match e {
@@ -85,5 +150,6 @@ fn App.speak(edit self) {
   }
 
   @draft = Draft.new()
-  @begin(:flight(turn, grip_before))
+  @stage = :flight(turn, grip_before)
+  @beat = 0
 }

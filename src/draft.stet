@@ -115,3 +115,16 @@ proof fn no_known_word_is_dropped(parts: [Str]) {
 
   if parts.size > 0 { no_known_word_is_dropped(parts[..parts.size - 1]) }
 }
+
+// No two words are spelled alike, so a line can only be read one way.
+pub proof fn has_one_reading(line: Str, words: [Word], others: [Word]) {
+  about spells(line, words), spells(line, others)
+  claim if spells(line, words) and spells(line, others) { words == others }
+
+  prove every word: Word { Word.from_name(word.name) == word }
+  prove if spells(line, words) and spells(line, others) {
+    every at in 0..words.size {
+      Word.from_name(words[at].name) == Word.from_name(others[at].name) and words[at] == others[at]
+    }
+  }
+}

@@ -22,9 +22,15 @@ pub type Refusal = silent | out_of_breath | last_grip
 // What came of one direction. `destination` is a position in the leg's view.
 pub data Turn { leg_index: Size, phrase: Phrase, destination: Size, is_right: Bool }
 
-pub fn Journey.new(take legs: List<Leg>) -> Journey { Journey { legs } }
+pub fn Journey.new(take legs: List<Leg>) -> Journey {
+  claim identical(result.legs, legs) and result.legs_done == 0 and result.grip == 8
+
+  Journey { legs }
+}
 
 pub fn Journey.status(self) -> Status {
+  claim (result is :fallen) == (@grip == 0) and (result is :home) == (@legs_done == @legs.size)
+
   if @grip == 0 { :fallen } else if @legs_done == @legs.size { :home } else { :flying }
 }
 
@@ -42,6 +48,24 @@ fn Journey.refusal(self, phrase: Phrase) -> Refusal? {
   none
 }
 
+// All that a direction does: where it leads, whether he gets on, and what it costs.
+pub spec fn is_after_turn(before: Journey, turn: Turn, after: Journey) -> Bool {
+  leg = before.legs.get(before.legs_done) else return false
+  cost = match (turn.phrase.clear is not none, turn.is_right) {
+    (false, true) => 0
+    (true, true) => 1
+    (false, false) => min(2, before.grip)
+    (true, false) => min(3, before.grip)
+  }
+
+  turn.leg_index == before.legs_done
+    and turn.destination == leg.destination(turn.phrase)
+    and turn.is_right == (turn.destination == leg.target_position())
+    and identical(after.legs, before.legs)
+    and after.grip == before.grip - cost
+    and after.legs_done == before.legs_done + if turn.is_right { 1 } else { 0 }
+}
+
 // After a wrong turn, the geese circle back to the same landscape.
 pub fn Journey.say(edit self, phrase: Phrase) -> Turn {
   require @status() is :flying
@@ -55,19 +79,11 @@ pub fn Journey.say(edit self, phrase: Phrase) -> Turn {
   claim if fails { identical(self, old self) }
   claim identical(@legs, old @legs)
   claim if succeeds {
-    result.destination == leg.destination(phrase)
-      and result.is_right == (result.destination == leg.target_position())
-      and @legs_done == old @legs_done + if result.is_right { 1 } else { 0 }
+    result.phrase == phrase and is_after_turn(old self, result, self)
   }
 
-  claim if succeeds {
-    match (is_mouth_open, result.is_right) {
-      (false, true) => @grip == old @grip
-      (true, true) => @grip == old @grip - 1
-      (false, false) => @grip == max(old @grip - 2, 0)
-      (true, false) => @grip == max(old @grip - 3, 0)
-    }
-  }
+  // Opening his mouth is never free.
+  claim if succeeds and is_mouth_open { @grip < old @grip }
 
   // He never falls on the way to the right landmark.
   claim if succeeds and result.is_right { @status() is not :fallen }

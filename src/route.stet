@@ -27,6 +27,8 @@ pub fn country_of(leg_index: Size) -> Country {
 
 // Every journey starts with a boat that sounds like a goat, and ends at the lake.
 pub fn plan(seed: Int) -> List<Leg> {
+  claim result.size == 12
+
   var rng = random.new(seed)
   var things = Thing.all.filter(thing => thing is not :boat | :lake)
   rng.shuffle(edit things)

@@ -1,0 +1,47 @@
+fn App.type_in(edit self, keys: Str) {
+  for char in keys.chars {
+    @press(match char {
+      '\r' => :enter
+      '>' => :right
+      '#' => :backspace
+      else => :char(char)
+    })
+  }
+}
+
+fn after(keys: Str) -> App {
+  var app = App.new(1)
+  app.type_in("\r{keys}")  // The first key puts the rules away.
+  app
+}
+
+test "a refused direction can be mended, and what's said is the mended line" {
+  var app = after("Shop\r")
+  expect app.notice == :unknown_word("shop") and app.draft.text == "shop"
+  app.type_in("##ip>>\r")
+  expect app.notice is none
+  expect app.stage is :flight(turn, 8)
+    and turn.phrase.words == [:ship]
+    and turn.phrase.mumble().spelling() == "shIg"
+}
+
+test "what's typed in a flight, at a verdict or over the rules isn't said" {
+  app = after("boat\rred\rred\r?xship\r")
+  expect app.stage is :flight(turn, 6) and turn.phrase.words == [:ship]
+}
+
+test "a flight lasts as long, however long he took to type" {
+  var app = after("ship")
+  for _ in 0..100 { app.tick() }
+  app.press(:enter)
+  for _ in 0..flight_beats { app.tick() }
+  expect app.stage is :flight(_, _)
+  app.tick()
+  expect app.stage is :verdict(_)
+}
+
+test "Esc doesn't ask once the journey is over" {
+  var app = after("boat\r\r\r".repeat(4))
+  app.press(:escape)
+  expect app.has_quit
+}
