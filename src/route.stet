@@ -19,15 +19,25 @@ pub const leg_count = legs_per_country * Country.all.size
 // Looking at more of these makes the legs harder, and more alike from one journey to the next.
 const candidates_per_decoy = 60
 
+// More than a third of all drafts are puzzles, for any target in any country. So the chance that
+// none of this many is, for even one of the 2^64 seeds, is too small to matter.
+const max_attempts = 200
+
 pub fn country_of(leg_index: Size) -> Country {
   require leg_index < leg_count
 
   Country.all[leg_index / legs_per_country]
 }
 
+spec fn suits(leg: Leg, country: Country) -> Bool {
+  leg.decoys.size == country.decoy_count and leg.breath() == country.breath
+}
+
 // Every journey starts with a boat that sounds like a goat, and ends at the lake.
 pub fn plan(seed: Int) -> List<Leg> {
-  claim result.size == 12
+  claim terminates
+  claim result.size == 12 and result[0].target.thing == :boat and result[11].target.thing == :lake
+  claim every index, leg in result { suits(leg, country_of(index)) }
 
   var rng = random.new(seed)
   var things = Thing.all.filter(thing => thing is not :boat | :lake)
@@ -36,7 +46,8 @@ pub fn plan(seed: Int) -> List<Leg> {
 
   var legs: List<Leg> = [first_leg()]
   for index in 1..leg_count {
-    legs.push(tricky_leg(edit rng, things[index], country_of(index)))
+    leg = tricky_leg(edit rng, things[index], country_of(index), max_attempts)
+    legs.push(leg else panic("every thing can be made a puzzle of, in every country"))
   }
 
   legs
@@ -54,21 +65,32 @@ fn first_leg() -> Leg {
   leg
 }
 
-fn tricky_leg(edit rng: Rng, thing: Thing, country: Country) -> Leg {
-  var drafts = List<Leg>()
+// If the attempts run out, it makes do with the puzzles that it has found, which may be none.
+fn tricky_leg(edit rng: Rng, thing: Thing, country: Country, attempts: Size) -> Leg? {
+  claim if result is some(leg) { leg.target.thing == thing and suits(leg, country) }
 
-  while drafts.size < country.draft_count {
-    draft = draft_leg(edit rng, thing, country)
-    if is_puzzle(draft) { drafts.push(draft) }
+  var drafts = List<Leg>()
+  for _ in 0..attempts {
+    if draft_leg(edit rng, thing, country) is some(draft) and is_puzzle(draft) {
+      drafts.push(draft)
+    }
+
+    if drafts.size == country.draft_count { break }
   }
 
-  drafts.min_by(draft => ease(draft)) else panic("there are drafts")
+  drafts.min_by(draft => ease(draft))
 }
 
-fn draft_leg(edit rng: Rng, thing: Thing, country: Country) -> Leg {
+// Gives up if none of the candidates for a decoy will do.
+fn draft_leg(edit rng: Rng, thing: Thing, country: Country) -> Leg? {
+  claim if result is some(leg) { leg.target.thing == thing and suits(leg, country) }
+
   target = Landmark { ..random_landmark(edit rng), thing }
   var leg = Leg.new(target, rng.sample(target.words()[1..], country.breath))
-  while leg.decoys.size < country.decoy_count {
+  for placed in 0..country.decoy_count {
+    // The prover can find this, but only by a long search.
+    invariant leg.target == target and leg.breath() == country.breath and leg.decoys.size == placed
+
     var options = List<(Landmark, Leg)>()
     for _ in 0..candidates_per_decoy {
       decoy = random_landmark(edit rng)
@@ -79,7 +101,7 @@ fn draft_leg(edit rng: Rng, thing: Thing, country: Country) -> Leg {
     // Where two spoil as many words, one that does it by sound beats one that looks the same.
     best =
       options.find_min_by(((decoy, extended)) => (ease(extended), shared_traits(decoy, target)))
-    if best is some(at) { leg = options[at].1 }
+    leg = options[try best].1
   }
 
   leg

@@ -41,3 +41,24 @@ test "the quick test for safe words agrees with the geese" {
     }
   }
 }
+
+test "the search gives up when its attempts run out, and keeps any puzzle that it has found" {
+  var rng = random.new(each(0..12))
+  var same_rng = copy rng
+  expect tricky_leg(edit rng, :bell, :moors, 0) is none
+
+  draft = draft_leg(edit same_rng, :bell, :moors) else panic("these seeds find their decoys")
+  expect tricky_leg(edit rng, :bell, :moors, 1) == if is_puzzle(draft) { some(draft) } else { none }
+}
+
+// This is what makes max_attempts enough. A new thing whose name sounds like no other fails here.
+test "more than a third of the drafts are puzzles, for every target in every country" {
+  (thing, country) = (each(Thing.all), each(Country.all))
+  var rng = random.stream(Int(thing), Int(country)), puzzle_count = 0
+  for _ in 0..30 {
+    if draft_leg(edit rng, thing, country) is some(draft) and is_puzzle(draft) { puzzle_count += 1 }
+    if puzzle_count > 10 { break }
+  }
+
+  expect puzzle_count > 10
+}
