@@ -15,7 +15,7 @@ pub type Leg {
   claim every decoy in @decoys { tells_apart(@safe_words, @target, decoy) }
 
 // Whether the words, said with his mouth shut, fit the target better than the decoy.
-spec fn tells_apart(words: [Word], target: Landmark, decoy: Landmark) -> Bool {
+pub spec fn tells_apart(words: [Word], target: Landmark, decoy: Landmark) -> Bool {
   mumble = Phrase { words }.mumble()
   geese.total_mismatch(mumble, target) < geese.total_mismatch(mumble, decoy)
 }

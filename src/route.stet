@@ -1,8 +1,10 @@
 // Lays out a journey from a seed. This only searches for tricky landscapes. It's `Leg` that keeps
 // each of them solvable.
 import random { Rng }
+import ./geese
 import ./landmark { Color, Condition, Landmark, Thing }
-import ./leg { Leg }
+import ./leg { Leg, tells_apart }
+import ./speech { Phrase }
 import ./word { Word }
 
 // Each leg is the hardest of `draft_count` drafts.
@@ -33,11 +35,21 @@ spec fn suits(leg: Leg, country: Country) -> Bool {
   leg.decoys.size == country.decoy_count and leg.breath() == country.breath
 }
 
+// Whether the geese would fly to a decoy, if he said just this word with his mouth shut.
+spec fn misleads(word: Word, leg: Leg) -> Bool {
+  any decoy in leg.decoys { not tells_apart([word], leg.target, decoy) }
+}
+
+spec fn is_tricky(leg: Leg) -> Bool {
+  misleads(leg.target.thing.words[0], leg)
+    and (leg.breath() == 1 or every word in leg.target.words() { misleads(word, leg) })
+}
+
 // Every journey starts with a boat that sounds like a goat, and ends at the lake.
 pub fn plan(seed: Int) -> List<Leg> {
   claim terminates
   claim result.size == 12 and result[0].target.thing == :boat and result[11].target.thing == :lake
-  claim every index, leg in result { suits(leg, country_of(index)) }
+  claim every index, leg in result { suits(leg, country_of(index)) and is_tricky(leg) }
 
   var rng = random.new(seed)
   var things = Thing.all.filter(thing => thing is not :boat | :lake)
@@ -54,6 +66,8 @@ pub fn plan(seed: Int) -> List<Leg> {
 }
 
 fn first_leg() -> Leg {
+  claim result.target.thing == :boat and suits(result, :meadows) and is_tricky(result)
+
   var leg = Leg.new(Landmark { condition: :wet, color: :red, thing: :boat }, [:ship])
   for decoy in [
     Landmark { condition: :calm, color: :white, thing: :goat },
@@ -62,12 +76,15 @@ fn first_leg() -> Leg {
     if not leg.add_decoy(decoy) { panic("the first leg's decoys don't sound like a ship") }
   }
 
+  proof twin_spoils(:boat, :goat, leg.target, leg.decoys[0])
   leg
 }
 
 // If the attempts run out, it makes do with the puzzles that it has found, which may be none.
 fn tricky_leg(edit rng: Rng, thing: Thing, country: Country, attempts: Size) -> Leg? {
-  claim if result is some(leg) { leg.target.thing == thing and suits(leg, country) }
+  claim if result is some(leg) {
+    leg.target.thing == thing and suits(leg, country) and is_tricky(leg)
+  }
 
   var drafts = List<Leg>()
   for _ in 0..attempts {
@@ -126,6 +143,8 @@ fn shared_traits(a: Landmark, b: Landmark) -> Int {
 
 // The target's plain name has to mislead, and he has to need all of his breath.
 fn is_puzzle(leg: Leg) -> Bool {
+  claim if result { is_tricky(leg) }
+
   words = leg.target.words()
   not is_safe([words[0]], leg)
     and (leg.breath() == 1 or words.all(word => not is_safe([word], leg)))
@@ -147,6 +166,18 @@ fn ease(leg: Leg) -> (Bool, Int, Int) {
 
 // A quick way to tell whether words that are true of the target would lead the geese to it.
 fn is_safe(words: [Word], leg: Leg) -> Bool {
+  claim if not result and words is [word] { misleads(word, leg) }
+
+  prove every word in words {
+    every decoy in leg.decoys {
+      every twin in decoy.words() {
+        if are_twins(word, twin) { not tells_apart([word], leg.target, decoy) }
+      }
+    }
+  } by {
+    twin_spoils(word, twin, leg.target, decoy)
+  }
+
   not leg.decoys.any(decoy => {
     decoy_words = decoy.words()
     words.all(word => decoy_words.any(other => are_twins(word, other)))
@@ -156,4 +187,17 @@ fn is_safe(words: [Word], leg: Leg) -> Bool {
 fn are_twins(a: Word, b: Word) -> Bool {
   a.sounds.size == b.sounds.size
     and every at in 0..a.sounds.size { a.sounds[at].blur == b.sounds[at].blur }
+}
+
+// A word is mumbled just as its twin is, so it fits the twin's landmark perfectly.
+proof fn twin_spoils(word: Word, twin: Word, target: Landmark, decoy: Landmark) {
+  require decoy.words().has(twin), are_twins(word, twin)
+  claim not tells_apart([word], target, decoy)
+
+  mumble = Phrase { words: [word] }.mumble()
+  other = Phrase { words: [twin] }.mumble()
+  prove mumble.words[0] == other.words[0]
+  prove mumble == other
+  geese.true_words_fit_perfectly(Phrase { words: [twin] }, decoy)
+  prove geese.total_mismatch(mumble, target) >= 0
 }
