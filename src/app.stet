@@ -59,6 +59,8 @@ pub fn App.press(edit self, key: Key) {
   spec speaks = key is :enter and is_typing and can_say(before.draft, before.journey)
   spec restarts = key is :enter and before.cover is none and before.stage is :ending
 
+  claim terminates
+
   // Enter says just the words on the line, once, with just the sound that was picked made clear.
   claim if speaks {
     @stage is :flight(turn, grip_before)
@@ -123,6 +125,9 @@ fn App.begin(edit self, take stage: Stage) {
 
 fn App.edit_draft(edit self, key: Key) {
   proved require @stage is :typing
+
+  // This leaves out the geese's sum over a word or two, and their recursion over one syllable.
+  claim never panics except [prelude.Slice.sum, "deep recursion"]
 
   @notice = none
   match key {

@@ -4,6 +4,8 @@ import ./word { Word }
 
 pub type Draft { pub readonly text: Text = "", pub readonly clear: Spot? = none }
   claim every byte in @text.bytes { byte is 'a'..='z' | ' ' }
+  // The clear sound is always one that's on the line.
+  claim if @clear is some(spot) { is_on_line(spot, @text) }
 
 pub data UnknownWord { spelling: Text }
 
@@ -19,6 +21,10 @@ spec fn is_word(spelling: [u8]) -> Bool {
 
 pub spec fn is_well_spelled(line: Str) -> Bool {
   every part in line.word_list() { is_word(part) }
+}
+
+spec fn is_on_line(spot: Spot, line: Str) -> Bool {
+  known_words(line).get(spot.word) is some(word) and spot.sound < word.sounds.size
 }
 
 pub fn Draft.new() -> Draft { Draft {} }
@@ -62,19 +68,26 @@ pub fn Draft.move_clear(edit self, step: Int) {
   claim @text == old @text
 
   var choices: List<Spot?> = [none]
-  for at, word in @known_words() {
-    for sound in 0..word.sounds.size { choices.push(Spot { word: at, sound }) }
+  for at, word in known_words(@text) {
+    invariant choices.has(@clear) or (@clear is some(spot) and spot.word >= at)
+
+    for sound in 0..word.sounds.size {
+      invariant choices.has(@clear)
+        or (@clear is some(spot) and (spot.word, spot.sound) >= (at, sound))
+
+      choices.push(Spot { word: at, sound })
+    }
   }
 
   current = choices.find(@clear) else panic("an edit resets the clear sound")
   @clear = choices[(current + step).floor_mod(choices.size)]
 }
 
-fn Draft.known_words(self) -> List<Word> {
-  claim if is_well_spelled(@text) { spells(@text, result) }
+fn known_words(line: Str) -> List<Word> {
+  claim if is_well_spelled(line) { spells(line, result) }
 
-  parts = @text.words().list()
-  prove if is_well_spelled(@text) {
+  parts = line.words().list()
+  prove if is_well_spelled(line) {
     every part in parts { Word.from_name(part) is some(word) and word.name == part }
   }
 
@@ -83,7 +96,7 @@ fn Draft.known_words(self) -> List<Word> {
 }
 
 // The phrase so far, without any word that's unfinished or misspelled.
-pub fn Draft.preview(self) -> Phrase { Phrase { words: @known_words(), clear: @clear } }
+pub fn Draft.preview(self) -> Phrase { Phrase { words: known_words(@text), clear: @clear } }
 
 pub fn Draft.phrase(self) -> Phrase {
   // The words on the line are the words said, and a misspelled one is never skipped or guessed at.
