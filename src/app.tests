@@ -40,6 +40,11 @@ test "a flight lasts as long, however long he took to type" {
   expect app.stage is :verdict(_)
 }
 
+test "the seed picks the landscapes, and the next journey has the next seed's" {
+  expect after("").journey.legs == route.plan(1)
+  expect after("boat\r\r\r".repeat(4) + "\r").journey.legs == route.plan(2)
+}
+
 test "Esc doesn't ask once the journey is over" {
   var app = after("boat\r\r\r".repeat(4))
   app.press(:escape)

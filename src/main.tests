@@ -38,6 +38,14 @@ test "it says so if there's no terminal" {
   expect main() == 1 and Log.lines.any(line => line.contains("can't use the terminal"))
 }
 
+test "--seed picks the journey" {
+  run_as_written()
+  Env.arguments = ["--seed", "987654321"]
+  Stdin.after(1s, " ")
+  Stdin.after(2s, "\x03")
+  expect main() == 130 and Stdout.out.contains("987654321")
+}
+
 test "a seed that isn't a number is refused" {
   run_as_written()
   Env.arguments = ["--seed", "goose"]

@@ -24,3 +24,30 @@ test "the target is marked, and turns up in every place from left to right" {
 
   expect columns == Set.of([8, 24, 40, 56, 72])
 }
+
+// The words in the landmark's share of the screen's columns. Every character here is one cell wide.
+fn words_under(leg: Leg, position: Size) -> List<Text> {
+  share = width / leg.view().size
+  start = column_of(leg, position) - share / 2
+  var cut_out = ""
+  for line in drawn(leg).lines()[ground_row..] {
+    for column, char in line.char_list() {
+      if start <= column < start + share { cut_out.push_char(char) }
+    }
+
+    cut_out.push(' ')
+  }
+
+  cut_out.words().map(word => "{word}")
+}
+
+test "each landmark's own words, distance and mark are drawn under it" {
+  for leg in route.plan(each(0..5)) {
+    for position, landmark in leg.view() {
+      shown = words_under(leg, position)
+      expect shown.filter_map(word => Word.from_name(word)) == landmark.words()
+      expect shown.filter_map(word => word.to_int()) == [position + 1]
+      expect shown.has("»") == (landmark == leg.target)
+    }
+  }
+}

@@ -1,6 +1,9 @@
 // These tests play the game through its keys, and read the screen.
 
+import ./word { Word }
+
 const right = "\x1b[C"
+const left = "\x1b[D"
 
 type Player { app: App, session: ui.Session }
 
@@ -110,12 +113,53 @@ test "Esc asks before it ends a journey" {
   expect player.session.has_quit()
 }
 
+test "he won't open his mouth with the last of his grip, and can still go on" {
+  var player = Player.new()
+
+  // Clearing the vowel of boat doesn't help, so this costs 3, 2 and 2.
+  _ = player.press("boat{right}{right}\r\r\r" + "boat\r\r\r".repeat(2))
+  refusal = player.press("ship{right}\r")
+  expect refusal.contains("He'd fall!") and refusal.contains("Grip 1")
+  screen = player.press("{left}\r\r\r")
+  expect screen.contains("Leg 2 of 12") and screen.contains("Grip 1")
+}
+
+test "each word that's typed at the terminal is the word that's said" {
+  start = Player.new().app
+  for word in Word.all {
+    var player = Player { app: start, session: ui.Session.new((80, 24)) }
+    mumble = Phrase { words: [word] }.mumble().spelling()
+    expect player.press("{word.name.upper_ascii()}x\x7f").contains("“{mumble}”")
+    expect player.press("\r\r").contains("He meant “{word.name}”, and out came “{mumble}”.")
+  }
+}
+
+test "other keys, chords and pastes neither change the line nor say it" {
+  var player = Player.new()
+  _ = player.press("boat{right}")
+  before = copy player.app
+  player.session.send_event(
+    each(
+      tui.Event.paste("ship\r"),
+      :key(:enter, :alt),
+      :key(:char('s'), :ctrl),
+      :key(:backspace, :alt),
+      :key(:right, :shift),
+      :key(:tab, :plain),
+      :key(:delete, :plain),
+      :focus_lost,
+    )
+  )
+  expect player.press("").contains("“Boog”")
+  expect player.app.draft == before.draft and player.app.journey == before.journey
+}
+
 type Move = safe_words | other_word(u8) | keys(u8) | wait
 
 test "whatever is pressed, only saying something changes his grip or his place" (
   moves: [Move; 40],
 ) {
-  keys = ["\r", "\r\r\r", right, "\x1b[D", "\x7f", " ", "?", "\x1b", "é", "z".repeat(90)]
+  keys = ["\r", "\r\r\r", right, left, "\x7f", " ", "?", "\x1b", "é", "z".repeat(90)]
   var player = Player.new()
   for move in moves {
     before = copy player.app.journey
