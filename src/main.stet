@@ -7,6 +7,7 @@ import screen_io { ScreenIo }
 import terminal
 import extra/term_ui as ui
 import ./app { App }
+import ./route
 import ./view
 
 // Guide two geese home, through a mouthful of stick.
@@ -15,9 +16,6 @@ data Options {
 }
 
 Options is cli.Cli { seed as "--seed N" }
-
-// A random seed is kept short, so that it's easy to pass on.
-const random_seed_count = 100_000
 
 // How long the program has to finish after a signal such as SIGTERM.
 const time_to_stop = 5s
@@ -39,7 +37,7 @@ fn run_on_screen(edit app: App) -> ui.Ending {
 
 fn main() -> u8 {
   options = cli.read<Options>("turtle") catch e { return cli.report(e) }
-  var app = App.new(options.seed else Random.below(random_seed_count))
+  var app = App.new(options.seed else Random.below(route.random_seed_count))
   ending = run_on_screen(edit app) catch e {
     return io.report(1, "turtle: can't use the terminal: {e}")
   }

@@ -18,6 +18,9 @@ pub table Country | title: Str      | decoy_count: Size | breath: Size | draft_c
 const legs_per_country = 3
 pub const leg_count = legs_per_country * Country.all.size
 
+// A random seed is kept short, so that it's easy to pass on.
+pub const random_seed_count = 100_000
+
 // Looking at more of these makes the legs harder, and more alike from one journey to the next.
 const candidates_per_decoy = 60
 

@@ -12,6 +12,7 @@ fn check_route(legs: [Leg]) {
   expect legs.map(leg => leg.breath()) == [1, 1, 1, 1, 1, 1, 1, 1, 1, 2, 2, 2]
   for leg in legs {
     words = leg.target.words()
+    expect Set.of(leg.decoys.map(decoy => decoy.thing)).size == leg.decoys.size
     expect reaches_target(leg.safe_words, leg)
     expect not reaches_target([words[0]], leg)
     if leg.breath() == 2 { expect not words.any(word => reaches_target([word], leg)) }
@@ -25,6 +26,8 @@ test "every leg can be solved, but not by its plain name or with breath to spare
 test "any number is a seed" {
   check_route(plan(each(-1, Int.min_value(), Int.max_value())))
 }
+
+test "a generated seed gives a sound route" (seed: Int) { check_route(plan(seed)) }
 
 test "a seed always gives the same journey, and another seed gives another" {
   views = plan(7).map(leg => leg.view())
