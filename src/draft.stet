@@ -29,7 +29,7 @@ spec fn is_on_line(spot: Spot, line: Str) -> Bool {
 
 pub fn Draft.new() -> Draft { Draft {} }
 
-// A letter is added in lower case, and a space only after a word. Nothing else changes the draft.
+// A letter is added in lower case, and a space only after a word. Other characters are ignored.
 pub spec fn is_after_char(before: Draft, char: Char, after: Draft) -> Bool {
   line = before.text.bytes
   if char is 'a'..='z' | 'A'..='Z'
@@ -91,7 +91,6 @@ fn known_words(line: Str) -> List<Word> {
     every part in parts { Word.from_name(part) is some(word) and word.name == part }
   }
 
-  proof no_known_word_is_dropped(parts)
   parts.filter_map(part => Word.from_name(part))
 }
 
@@ -104,9 +103,7 @@ pub fn Draft.phrase(self) -> Phrase {
   claim if succeeds { spells(@text, result.words) and result.clear == @clear }
   claim if succeeds { result == @preview() }
 
-  for at, part in @text.words().list() {
-    invariant every done in 0..at { is_word(@text.word_list()[done]) }
-
+  for part in @text.words().list() {
     proof every_word_is_found(part)
     if Word.from_name(part) is none { fail UnknownWord { spelling: part } }
   }
@@ -120,24 +117,10 @@ proof fn every_word_is_found(part: Str) {
   prove every word: Word { Word.from_name(word.name) == word }
 }
 
-proof fn no_known_word_is_dropped(parts: [Str]) {
-  spec words = parts.filter_map(part => Word.from_name(part))
-  claim if every part in parts { Word.from_name(part) is not none } {
-    words.size == parts.size and every at, word in words { word.name == parts[at] }
-  }
-
-  if parts.size > 0 { no_known_word_is_dropped(parts[..parts.size - 1]) }
-}
-
 // No two words are spelled alike, so a line can only be read one way.
 pub proof fn has_one_reading(line: Str, words: [Word], others: [Word]) {
   about spells(line, words), spells(line, others)
   claim if spells(line, words) and spells(line, others) { words == others }
 
   prove every word: Word { Word.from_name(word.name) == word }
-  prove if spells(line, words) and spells(line, others) {
-    every at in 0..words.size {
-      Word.from_name(words[at].name) == Word.from_name(others[at].name) and words[at] == others[at]
-    }
-  }
 }

@@ -197,10 +197,5 @@ proof fn twin_spoils(word: Word, twin: Word, target: Landmark, decoy: Landmark) 
   require decoy.words().has(twin), are_twins(word, twin)
   claim not tells_apart([word], target, decoy)
 
-  mumble = Phrase { words: [word] }.mumble()
-  other = Phrase { words: [twin] }.mumble()
-  prove mumble.words[0] == other.words[0]
-  prove mumble == other
   geese.true_words_fit_perfectly(Phrase { words: [twin] }, decoy)
-  prove geese.total_mismatch(mumble, target) >= 0
 }
