@@ -12,6 +12,8 @@
 4. Every landmark that I have to reach has a true description that gets me there with my mouth shut.
 5. Opening my mouth makes just one sound clear, and always costs grip.
 6. I lose grip only by opening my mouth or by a wrong turn, and never by a typing mistake.
+7. The words on the line are the words that I say, and within a journey only saying them changes my grip or my place.
+8. Laying out a journey always finishes.
 
 ## Other rules that a player would notice
 - The required landmark is always the farthest, so a tie is always a wrong turn.
@@ -19,6 +21,8 @@
 - Any word in the vocabulary may be said, even if it's true of nothing in view. Other words, and more words than he has breath for, are refused.
 - After a wrong turn he tries the same landscape again. Grip never comes back.
 - With 1 grip left, he refuses to open his mouth.
+- Capitals are typed as small letters. Other characters, extra spaces, pasted text and letters with Ctrl or Alt don't reach the line.
+- Esc asks before it quits, unless the journey is over.
 - Editing the line drops the choice of a clear sound.
 - The first leg is always the boat and the goat, and the last ends at a lake. A new journey after an ending uses the next seed.
 - While the window is too small, the game waits and ignores its keys.

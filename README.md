@@ -22,14 +22,37 @@ He starts with 8 grip, and falls at 0. A clear sound costs 1, and a wrong turn c
 
 ## What's proved
 These hold for calls that return.
+
+**The geese**
 - Every sound comes out as its group's blur, except the one that he opens his mouth for.
 - Where the geese go depends only on the mumble and the landmarks in view. So the same words, or any that are mumbled alike, give the same result over the same landscape.
-- They choose the landmark with the lowest mismatch, and the nearest of those that tie. A word has no mismatch just when each of its sounds could be the one that was heard. The size of any other mismatch is only tested, against a textbook edit distance.
-- Every leg has a description, made of words that are true of its target, that gets there with his mouth shut. It's accepted however weak his grip is, and costs none.
-- A clear sound and a wrong turn cost what's said above, and no other direction costs anything. A refused direction changes nothing, and he never falls on the way to the right landmark.
+- They choose the landmark with the lowest mismatch, and the nearest of those that tie. Each mumbled word is taken for the landmark's own word that needs the fewest sounds changed, added or dropped, and the mismatch is the sum of those counts. Words that are true of a landmark always fit it perfectly.
+- The view is the decoys, nearest first, and then the target, which no decoy looks just like. They reach the target just when it fits better than every decoy.
+
+**The keys**
+- Letters, Space and Backspace edit the line as typed, and each edit shuts his mouth. Until it's said, nothing else changes its text, and only the arrows can pick a clear sound, which is always one on the line.
+- Enter says exactly the words on the line, in order, with the sound that was picked. It's refused just when the line is empty, has an unknown word or too many words, or would spend his last grip on a clear sound. A refused line stays as it was.
+- A clear sound and a wrong turn cost what's said above, and no other direction costs anything. He gets one leg further just when the geese reach the target, and he never falls on the way to it.
+- No other key, no typing mistake and no amount of waiting changes his grip, his place or the landscapes. The one exception is Enter after he's home or has fallen, which starts a new journey with 8 grip.
+- Every leg has a description, made of words that are true of its target, that gets there with his mouth shut. Typing it and pressing Enter works however weak his grip is, and costs none.
+- Handling a key always finishes. Typing and saying a line can't panic, leaving aside an overflow in the geese's sum and the stack that they use to compare two words.
+
+**The route**
+- Laying out a journey always finishes, though it may give up (see below).
+- A journey has twelve legs, from a boat to a lake, each with its country's number of decoys and words of breath.
+
+## What's checked as it runs
+- Each leg is tricky: the target's plain name misleads, and where he has breath for two words, none of the target's works alone. The search checks this of each draft, and it's proved that a leg which passes does mislead the geese, as the fixed first leg does.
+- The search panics if none of a leg's 200 drafts passes. It isn't proved that no seed does so.
 
 ## What's only tested
-- That laying out a journey finishes, and that its legs are tricky: the target's plain name misleads, and no single word works where he has breath for two.
-- Typing, the keys, the screen and its wording, and that the terminal is put back afterward.
+- That the search doesn't give up, and that no target comes twice. The tests try 43 fixed seeds and some generated ones, and check on a sample that over a third of the drafts pass, for every target in every country. slow/every_seed.stet flies all 100,000 seeds that a new game can draw. Run it after changing the vocabulary or the search. It takes about ten minutes on four cores:
 
-The pronunciations in src/word.stet were written by hand, and haven't been checked against a dictionary.
+      stet build slow/every_seed.stet -o tmp/every_seed && tmp/every_seed
+
+- Which sound each arrow moves to, the preview of a line that has an unknown word, and which reason is given for a refusal.
+- Moving on from a flight or a verdict, the rules page, quitting, and which seed a journey uses.
+- That the terminal's keys and the clock reach the game, since the proofs start at `App.press` and `App.tick`.
+- The screen and its wording, including that each landmark has its own words and distance under it, and that the terminal is put back afterward.
+
+The proofs take the tables of sounds, words and landmarks as given. The pronunciations in src/word.stet were written by hand, and haven't been checked against a dictionary.
