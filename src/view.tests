@@ -134,6 +134,11 @@ test "each word that's typed at the terminal is the word that's said" {
   }
 }
 
+test "a typing mistake can be mended where Backspace sends Ctrl-H" {
+  var player = Player.new()
+  expect player.press("shop\x08\x08ip\r\r").contains("He meant “ship”")
+}
+
 test "other keys, chords and pastes neither change the line nor say it" {
   var player = Player.new()
   _ = player.press("boat{right}")
