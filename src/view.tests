@@ -139,6 +139,30 @@ test "a typing mistake can be mended where Backspace sends Ctrl-H" {
   expect player.press("shop\x08\x08ip\r\r").contains("He meant “ship”")
 }
 
+// Terminals disagree about these keys. The bytes are from terminfo's kbs, kent, kcub1 and kcuf1,
+// and from what Return sends with and without newline mode.
+fn ways_to_send(key: tui.Key) -> List<Text> {
+  match key {
+    :backspace => ["\x7f", "\x08"]
+    :enter => ["\r", "\r\n", "\x1bOM"]
+    :left => [left, "\x1bOD"]
+    :right => [right, "\x1bOC"]
+    else => panic("every terminal sends the game's other keys alike")
+  }
+}
+
+test "a key does the same on every terminal, wherever it's pressed" {
+  key = each(tui.Key.backspace, :enter, :left, :right)
+  var player = Player.new()
+  _ = player.press(
+    each("boat{right}", "boat?", "boat\x1b", "boat\r", "boat\r\r", "boat\r\r\r".repeat(4))
+  )
+  var expected = copy player.app
+  expected.press(key)
+  _ = player.press(ways_to_send(key)[each(0..ways_to_send(key).size)])
+  expect page_of(player.app).text() == page_of(expected).text()
+}
+
 test "other keys, chords and pastes neither change the line nor say it" {
   var player = Player.new()
   _ = player.press("boat{right}")
