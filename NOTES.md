@@ -22,6 +22,7 @@
 - After a wrong turn he tries the same landscape again. Grip never comes back.
 - With 1 grip left, he refuses to open his mouth.
 - Capitals are typed as small letters. Other characters, extra spaces, pasted text and letters with Ctrl or Alt don't reach the line.
+- Ctrl-H is Backspace, since some terminals send it for that key.
 - Esc asks before it quits, unless the journey is over.
 - Editing the line drops the choice of a clear sound.
 - The first leg is always the boat and the goat, and the last ends at a lake. A new journey after an ending uses the next seed.

@@ -41,13 +41,21 @@ pub fn show(edit app: App) {
 
 fn take_input(edit app: App) {
   ui.intercept_keys(event => {
-    :key(key, :plain) = event else return false
-    app.press(key)
+    app.press(key_of(event) else return false)
     if app.has_quit { ui.quit() }
     true
   })
 
   if ui.every("beat", beat_length) { app.tick() }
+}
+
+// The game takes plain keys, and leaves chords such as Ctrl-C to the library.
+fn key_of(event: tui.Event) -> tui.Key? {
+  match event {
+    :key(key, :plain) => key
+    :key(:char('h'), :ctrl) => :backspace  // Some terminals send this for Backspace.
+    else => none
+  }
 }
 
 fn page_of(app: App) -> Frame {
