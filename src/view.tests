@@ -124,6 +124,14 @@ test "he won't open his mouth with the last of his grip, and can still go on" {
   expect screen.contains("Leg 2 of 12") and screen.contains("Grip 1")
 }
 
+test "with the last of his grip, picking a sound doesn't promise that he'll open his mouth" {
+  var player = Player.new()
+  _ = player.press("boat{right}{right}\r\r\r" + "boat\r\r\r".repeat(2))
+  screen = player.press("ship{right}")
+  expect screen.contains("Grip 1") and not screen.contains("He will open his mouth")
+  expect screen.contains("He'd fall!")
+}
+
 test "each word that's typed at the terminal is the word that's said" {
   start = Player.new().app
   for word in Word.all {
