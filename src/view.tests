@@ -132,6 +132,22 @@ test "with the last of his grip, picking a sound doesn't promise that he'll open
   expect screen.contains("He'd fall!")
 }
 
+test "what the screen says of a picked sound is what Enter then does, at any grip" {
+  grip = each(1..=8)
+  var player = Player.new()
+
+  // Saying the safe words with a clear sound costs 1 grip.
+  while player.app.journey.grip > grip { _ = player.press("{player.safe_words()}{right}\r\r\r") }
+  line = player.safe_words() + each("", " ", " red", " gaot")
+  promise = player.press(line + each("", right, left))
+  _ = player.press("\r")
+
+  expect promise.contains(story.open_mouth_warning) == (player.app.journey.grip == grip - 1)
+  if player.app.draft.clear is not none {
+    expect player.app.notice is some(notice) and promise.contains(story.complaint(notice))
+  }
+}
+
 test "each word that's typed at the terminal is the word that's said" {
   start = Player.new().app
   for word in Word.all {
