@@ -24,6 +24,7 @@
 - Capitals are typed as small letters. Other characters, extra spaces, pasted text and letters with Ctrl or Alt don't reach the line.
 - Ctrl-H is Backspace, since some terminals send it for that key.
 - Esc asks before it quits, unless the journey is over.
+- Picking a sound shows what it will cost, or why he won't say the line.
 - Editing the line drops the choice of a clear sound.
 - The first leg is always the boat and the goat, and the last ends at a lake. A new journey after an ending uses the next seed.
 - While the window is too small, the game waits and ignores its keys.

@@ -53,6 +53,15 @@ spec fn can_say(draft: Draft, journey: Journey) -> Bool {
     and (draft.clear is none or journey.grip > 1)
 }
 
+// Why Enter would refuse the line as it stands, if it would.
+pub fn App.objection(self) -> Notice? {
+  require @stage is :typing
+  claim (result is none) == can_say(@draft, @journey)
+
+  phrase = @draft.phrase() catch e { return Notice.unknown_word(e.spelling) }
+  @journey.refusal(phrase).map(reason => Notice.refused(reason))
+}
+
 pub fn App.press(edit self, key: Key) {
   spec before = old self
   spec is_typing = before.cover is none and before.stage is :typing

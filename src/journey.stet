@@ -41,7 +41,9 @@ pub fn Journey.leg(self) -> read Leg {
 }
 
 // Why he won't say this, if he won't.
-fn Journey.refusal(self, phrase: Phrase) -> Refusal? {
+pub fn Journey.refusal(self, phrase: Phrase) -> Refusal? {
+  require @status() is :flying
+
   if phrase.words.is_empty() { return :silent }
   if phrase.words.size > @leg().breath() { return :out_of_breath }
   if phrase.clear is not none and @grip <= clear_sound_cost { return :last_grip }

@@ -162,7 +162,10 @@ fn draw_draft(edit page: Frame, app: App) {
 
   phrase = app.draft.preview()
   draw_sounds(edit page, phrase)
-  if app.notice is some(notice) {
+
+  // Once a sound is picked, the line is finished, since any edit would drop that choice.
+  complaint = if phrase.clear is none { app.notice } else { app.objection() }
+  if complaint is some(notice) {
     page.put(3, panel_row + 4, story.complaint(notice), bad)
   } else if phrase.clear is not none {
     page.put(3, panel_row + 4, story.open_mouth_warning, accent)
