@@ -43,7 +43,18 @@ spec fn suits(stage: Stage, journey: Journey) -> Bool {
   }
 }
 
-pub fn App.new(seed: Int) -> App { App { seed, journey: Journey.new(route.plan(seed)) } }
+pub fn App.new(seed: Int) -> App {
+  claim result.seed == seed and is_at_start(result)
+
+  App { seed, journey: Journey.new(route.plan(seed)) }
+}
+
+// Whether he's setting out, with all of his grip, on the whole route of the app's seed.
+spec fn is_at_start(app: App) -> Bool {
+  identical(app.journey.legs, route.plan(app.seed))
+    and app.journey.legs_done == 0
+    and app.journey.grip == 8
+}
 
 // Whether the line is free of typing mistakes, and he has the breath and the grip to say it.
 spec fn can_say(draft: Draft, journey: Journey) -> Bool {
@@ -79,7 +90,8 @@ pub fn App.press(edit self, key: Key) {
       and grip_before == before.journey.grip
   }
 
-  claim if restarts { @journey.legs_done == 0 and @journey.grip == 8 }
+  claim if restarts { @seed == before.seed +% 1 and is_at_start(self) }
+  claim restarts or @seed == before.seed
 
   // No other key, and no typing mistake, changes his grip, his place or the landscapes.
   claim speaks or restarts or identical(@journey, before.journey)
