@@ -112,6 +112,24 @@ pub fn App.press(edit self, key: Key) {
     @journey.legs_done == before.journey.legs_done + 1 and @journey.grip == before.journey.grip
   }
 
+  // Nor can anything hold him between directions. Any key clears a cover, and Enter moves on.
+  claim before.cover is none or @cover is none or @has_quit
+  claim if key is :enter and before.cover is none {
+    @cover is none and match before.stage {
+      :typing => speaks or @stage is :typing
+      :flight(turn, _) => @stage == :verdict(turn)
+      :verdict(_) => @stage is :typing | :ending
+      :ending => @stage is :typing
+    }
+  }
+
+  // It quits just when the player says yes to the question, or presses Esc at an ending.
+  claim before.has_quit
+    or @has_quit == match before.cover {
+      some(cover) => cover is :quit_question and key is :char('y' | 'Y')
+      none => before.stage is :ending and key is :escape
+    }
+
   match (@cover, key) {
     (some(:quit_question), :char('y' | 'Y')) => @has_quit = true
     (some(_), _) => @cover = none
