@@ -21,7 +21,7 @@ He starts with 8 grip, and falls at 0. A clear sound costs 1, and a wrong turn c
 | Esc | Quit |
 
 ## What's proved
-These hold for calls that return.
+Each of these holds unless the program panics.
 
 **The geese**
 - Every sound comes out as its group's blur, except the one that he opens his mouth for.
@@ -31,9 +31,9 @@ These hold for calls that return.
 
 **The keys**
 - Letters, Space and Backspace edit the line as typed, and each edit shuts his mouth. Until it's said, nothing else changes its text, and only the arrows can pick a clear sound, which is always one on the line.
-- Enter says exactly the words on the line, in order, with the sound that was picked. It's refused just when the line is empty, has an unknown word or too many words, or would spend his last grip on a clear sound. A refused line stays as it was.
+- Enter says exactly the words on the line, in order, with the sound that was picked. It's refused just when the line is empty, has an unknown word or too many words, or would spend his last grip on a clear sound. A refused line stays as it was, and costs nothing. But a typing mistake that spells another word, such as *rook* for *brook*, is said like any other.
 - A clear sound and a wrong turn cost what's said above, and no other direction costs anything. He gets one leg further just when the geese reach the target, and he never falls on the way to it.
-- No other key, no typing mistake and no amount of waiting changes his grip, his place or the landscapes. The one exception is Enter after he's home or has fallen, which starts the next seed's journey with 8 grip.
+- No other key and no amount of waiting changes his grip, his place or the landscapes. The one exception is Enter after he's home or has fallen, which starts the next seed's journey with 8 grip.
 - Every leg has a description, made of words that are true of its target, that gets there with his mouth shut. Typing it and pressing Enter works however weak his grip is, and costs none.
 - Enter always moves on from a flight, a verdict or an ending, and any key puts the rules away. The game quits just when you answer y to its question, or press Esc at an ending.
 - Handling a key always finishes. Typing and saying a line can't panic, leaving aside an overflow in the geese's sum and the stack that they use to compare two words.
@@ -51,9 +51,9 @@ These hold for calls that return.
 
       stet build slow/every_seed.stet -o tmp/every_seed && tmp/every_seed
 
-- Which sound each arrow moves to, the preview of a line that has an unknown word, and which reason is given for a refusal.
+- That the arrows reach every sound in turn, the preview of a line that has an unknown word, and which reason is given for a refusal.
 - That a flight ends by itself, that ? shows the rules, that Esc asks the question, and that `--seed` is read.
 - That the terminal's keys and the clock reach the game, and that Ctrl-C stops it, since the proofs start at `App.press` and `App.tick`.
-- The screen and its wording, including that each landmark has its own words and distance under it, and that the terminal is put back afterward.
+- The screen and its wording, including that each landmark has its own words and distance under it, that a picked sound's cost or refusal is shown, and that the terminal is put back afterward.
 
 The proofs take the tables of sounds, words and landmarks as given. The pronunciations in src/word.stet were written by hand, and haven't been checked against a dictionary.

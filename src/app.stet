@@ -56,7 +56,7 @@ spec fn is_at_start(app: App) -> Bool {
     and app.journey.grip == 8
 }
 
-// Whether the line is free of typing mistakes, and he has the breath and the grip to say it.
+// Whether he knows every word on the line, and has the breath and the grip to say it.
 spec fn can_say(draft: Draft, journey: Journey) -> Bool {
   leg = journey.legs.get(journey.legs_done) else return false
   is_well_spelled(draft.text)
@@ -93,7 +93,7 @@ pub fn App.press(edit self, key: Key) {
   claim if restarts { @seed == before.seed +% 1 and is_at_start(self) }
   claim restarts or @seed == before.seed
 
-  // No other key, and no typing mistake, changes his grip, his place or the landscapes.
+  // No other key, and no line that's refused, changes his grip, his place or the landscapes.
   claim speaks or restarts or identical(@journey, before.journey)
 
   // Until it's said, the line changes only as it's typed.
