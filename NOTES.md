@@ -1,27 +1,24 @@
 # Notes
 
 ## Open questions about the spec
-- **Does "without the turtle letting go" allow a clear sound?** Taken the stricter way: every required landmark can be reached with his mouth shut, at no cost in grip.
-- **Does a weaker grip blur less?** No. If it did, the same words over the same landscape could give two results.
-- **What if two landmarks match equally well?** The geese take the nearer one.
-- **What if a typing mistake spells another word?** It's said, and may be a wrong turn: on leg 2 of seed 5, *rook* for *brook* costs 2 grip. The alternative is to refuse words that aren't in view.
 - **Should a clear vowel tell *pool* from *bull*?** It doesn't, since both are written with the one sound `oo`. The alternative is to give *bull*, *bush*, *puss*, *brook* and *rook* a sound of their own in the same group.
 - **Should a late Enter, meant to skip the flight, pass over the verdict?** It does if the flight has just ended, and the verdict can't be seen again. It costs no grip. The alternative is to ignore Enter for a moment.
 
 ## Rules that must always hold
 1. The geese go by the mumble alone. They don't know which words I typed, or where I want to go.
-2. They fly to the visible landmark that matches the mumble best.
-3. The same words over the same landscape give the same result.
+2. They fly to the visible landmark that matches the mumble best. A tie goes to the nearer landmark.
+3. The same words over the same landscape give the same result. A weaker grip blurs no less.
 4. Every landmark that I have to reach has a true description that gets me there with my mouth shut.
 5. Opening my mouth makes just one sound clear, and always costs grip.
 6. I lose grip only by opening my mouth or by a wrong turn, and never by a line that's refused.
 7. The words on the line are the words that I say, and within a journey only saying them changes my grip or my place.
 8. Laying out a journey always finishes.
+9. Any word in the vocabulary is said, in view or not, even if it was a typing mistake.
 
 ## Other rules that a player would notice
 - The required landmark is always the farthest, so a tie is always a wrong turn.
 - The geese match each mumbled word to a landmark's closest word, counting sounds changed, added or dropped, and add up the counts. Word order doesn't matter.
-- Any word in the vocabulary may be said, even if it's true of nothing in view. Other words, and more words than he has breath for, are refused.
+- Words that aren't in the vocabulary, and more words than he has breath for, are refused.
 - After a wrong turn he tries the same landscape again. Grip never comes back.
 - With 1 grip left, he refuses to open his mouth.
 - Capitals are typed as small letters. Other characters, extra spaces, pasted text and letters with Ctrl or Alt don't reach the line.
