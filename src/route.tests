@@ -1,3 +1,5 @@
+import codec
+import sha256
 import ./speech { Phrase }
 
 fn reaches_target(words: [Word], leg: Leg) -> Bool {
@@ -33,6 +35,25 @@ test "a seed always gives the same journey, and another seed gives another" {
   views = plan(7).map(leg => leg.view())
   expect plan(7).map(leg => leg.view()) == views
   expect plan(8).map(leg => leg.view()) != views
+}
+
+// Players pass seeds on, so this digest should change only when journeys are meant to.
+test "seeds keep their journeys, and words said with his mouth shut keep their results" {
+  var record = ""
+  for seed in 1..=20 {
+    for leg in plan(seed) {
+      record.add("{leg.view().map(landmark => landmark.name()).join(", ")}\n")
+      record.add("{leg.safe_words.map(word => word.name).join(" ")}\n")
+      for word in Word.all {
+        phrase = Phrase { words: [word] }
+        for landmark in leg.view() { record.add("{geese.mismatch(phrase.mumble(), landmark)} ") }
+        record.add("{phrase.mumble().spelling()} {leg.destination(phrase)}\n")
+      }
+    }
+  }
+
+  expect codec.hex(sha256.sha256(record))
+    == "afdf0002ae9b5b1f864de1813d55fa5bdbf0f6ede94f597b24ca16549c178ae2"
 }
 
 test "the quick test for safe words agrees with the geese" {
