@@ -1,5 +1,6 @@
 // These tests play the game through its keys, and read the screen.
 
+import ./landmark { Thing }
 import ./word { Word }
 
 const right = "\x1b[C"
@@ -8,8 +9,8 @@ const left = "\x1b[D"
 type Player { app: App, session: ui.Session }
 
 // Starts just past the rules.
-fn Player.new() -> Player {
-  var player = Player { app: App.new(1), session: ui.Session.new((80, 24)) }
+fn Player.new(seed: Int = 1) -> Player {
+  var player = Player { app: App.new(seed), session: ui.Session.new((80, 24)) }
   _ = player.press("\r")
   player
 }
@@ -23,6 +24,10 @@ fn Player.press(edit self, keys: Str) -> Text {
 
 fn Player.safe_words(self) -> Text {
   @app.journey.leg().safe_words.map(word => word.name).join(" ")
+}
+
+fn Player.fly_to_leg(edit self, number: Size) {
+  while @app.journey.legs_done + 1 < number { _ = @press("{@safe_words()}\r\r\r") }
 }
 
 test "the mumble is shown as he types, but not where it would lead" {
@@ -60,6 +65,50 @@ test "a clear sound gets through, at a price" {
   expect screen.contains("Right on course") and screen.contains("Grip 7")
   expect screen.contains("“ship” would have been free")
   expect player.press("\r").contains("Leg 2 of 12")
+}
+
+// What the verdict on the screen says under this thing, such as "fits" or "2 off".
+fn Player.fit_shown(edit self, thing: Thing) -> Text {
+  rows = @press("")
+  :verdict(turn) = @app.stage else panic("there's no verdict")
+  leg = @app.journey.legs[turn.leg_index]
+  position = leg.view().find_where(landmark => landmark.thing == thing) else panic("not in view")
+  middle = scene.column_of(leg, position)
+  caption = rows.lines()[panel_row - 1].pad_end(width)[middle - 8..middle + 8]
+  caption.trim().trim_prefix("{position + 1} mi, ")
+}
+
+test "a clear vowel tells a bull from a pool" {
+  var player = Player.new(5)
+  player.fly_to_leg(3)
+  screen = player.press("bull{right}{right}\r\r")
+  expect screen.contains("Right on course") and screen.contains("Grip 7")
+  expect screen.contains("out came “gUUw”") and screen.contains("took it for “bull”")
+  expect player.fit_shown(:rock) == "3 off"
+  expect player.fit_shown(:lake) == "1 off"
+  expect player.fit_shown(:bull) == "fits"
+}
+
+test "a clear vowel tells a pool from a bull" {
+  var player = Player.new(5)
+  player.fly_to_leg(12)
+  expect player.press("pool{right}{right}\r\r").contains("out came “gOOw”")
+  for thing in [Thing.bell, :bull] { expect player.fit_shown(thing) == "1 off" }
+  for thing in [Thing.boat, :well] { expect player.fit_shown(thing) == "2 off" }
+  expect player.fit_shown(:lake) == "fits"
+  screen = player.press("\r")
+  expect screen.contains("Home!") and screen.contains("Grip 7")
+}
+
+test "with his mouth shut, a bull still sounds like a pool" {
+  var player = Player.new(5)
+  player.fly_to_leg(3)
+  preview = player.press("bull")
+  expect preview.contains("b uu l") and preview.contains("“goow”")
+  expect preview.contains("oo uu oh ow → oo")
+  screen = player.press("\r\r")
+  expect screen.contains("took it for “pool”") and screen.contains(" lake.")
+  expect screen.contains("The swerve back costs 2 grip.") and screen.contains("Grip 6")
 }
 
 test "a mistake in typing is explained, and costs nothing" {
