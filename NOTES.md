@@ -1,7 +1,6 @@
 # Notes
 
 ## Open questions about the spec
-- **Should a clear vowel tell *pool* from *bull*?** It doesn't, since both are written with the one sound `oo`. The alternative is to give *bull*, *bush*, *puss*, *brook* and *rook* a sound of their own in the same group.
 - **Should a late Enter, meant to skip the flight, pass over the verdict?** It does if the flight has just ended, and the verdict can't be seen again. It costs no grip. The alternative is to ignore Enter for a moment.
 
 ## Rules that must always hold
@@ -18,6 +17,7 @@
 ## Other rules that a player would notice
 - The required landmark is always the farthest, so a tie is always a wrong turn.
 - The geese match each mumbled word to a landmark's closest word, counting sounds changed, added or dropped, and add up the counts. Word order doesn't matter.
+- *Bull*, *bush*, *puss*, *brook* and *rook* have the vowel `uu`, or `UU` when it's clear, and *pool*, *blue* and *ewe* have `oo`. The stick blurs both to `oo`.
 - Words that aren't in the vocabulary, and more words than he has breath for, are refused.
 - After a wrong turn he tries the same landscape again. Grip never comes back.
 - With 1 grip left, he refuses to open his mouth.

@@ -51,6 +51,7 @@ Each of these holds unless the program panics.
 
       stet build slow/every_seed.stet -o tmp/every_seed && tmp/every_seed
 
+- That a clear vowel tells apart words that are mumbled alike but have different vowels, such as *bull* and *pool*.
 - That the arrows reach every sound in turn, the preview of a line that has an unknown word, and which reason is given for a refusal.
 - That a flight ends by itself, that ? shows the rules, that Esc asks the question, and that `--seed` is read.
 - That the terminal's keys and the clock reach the game, and that Ctrl-C stops it, since the proofs start at `App.press` and `App.tick`.

@@ -35,7 +35,8 @@ pub table Sound | blur: Blur {
   u             | :u   // duck
   ah            | :u   // cart
   aw            | :u   // fort
-  oo            | :oo  // pool, and also bull
+  oo            | :oo  // pool
+  uu            | :oo  // bull
   oh            | :oo  // boat
   ow            | :oo  // hound
 }

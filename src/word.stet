@@ -10,11 +10,11 @@ pub table Word | sounds: [Sound] {
   blue         | [:b, :l, :oo]
   boat         | [:b, :oh, :t]
   bright       | [:b, :r, :eye, :t]
-  brook        | [:b, :r, :oo, :k]
+  brook        | [:b, :r, :uu, :k]
   brown        | [:b, :r, :ow, :n]
   buck         | [:b, :u, :k]
-  bull         | [:b, :oo, :l]
-  bush         | [:b, :oo, :sh]
+  bull         | [:b, :uu, :l]
+  bush         | [:b, :uu, :sh]
   calf         | [:k, :a, :f]
   calm         | [:k, :ah, :m]
   camp         | [:k, :a, :m, :p]
@@ -81,12 +81,12 @@ pub table Word | sounds: [Sound] {
   pond         | [:p, :o, :n, :d]
   pool         | [:p, :oo, :l]
   punt         | [:p, :u, :n, :t]
-  puss         | [:p, :oo, :s]
+  puss         | [:p, :uu, :s]
   ram          | [:r, :a, :m]
   rank         | [:r, :a, :ng, :k]
   red          | [:r, :e, :d]
   rock         | [:r, :o, :k]
-  rook         | [:r, :oo, :k]
+  rook         | [:r, :uu, :k]
   rose         | [:r, :oh, :z]
   shark        | [:sh, :ah, :r, :k]
   shed         | [:sh, :e, :d]
