@@ -30,6 +30,26 @@ fn Player.fly_to_leg(edit self, number: Size) {
   while @app.journey.legs_done + 1 < number { _ = @press("{@safe_words()}\r\r\r") }
 }
 
+// Lets time pass, with each timer firing when it's due, and returns the text on the screen.
+fn Player.wait(edit self, time: Duration) -> Text {
+  var time_left = time
+  while time_left > 0s {
+    step = min(time_left, @session.next_timeout() else time_left)
+    @session.advance(step)
+    _ = @press("")
+    time_left -= step
+  }
+
+  @press("")
+}
+
+// Stops at the instant that the verdict comes up.
+fn Player.watch_flight(edit self) {
+  while @app.stage is :flight(_, _) {
+    _ = @wait(@session.next_timeout() else panic("the flight has stalled"))
+  }
+}
+
 test "the mumble is shown as he types, but not where it would lead" {
   var player = Player.new()
   screen = player.press("boat")
@@ -56,6 +76,29 @@ test "the flight plays by itself, and doesn't give the verdict away" {
   }
 
   expect screen.contains("Wrong turn") and screen.contains("Grip 6")
+}
+
+test "an Enter that's just too late to skip the flight doesn't throw the verdict away" {
+  var player = Player.new(5)
+  _ = player.press("boat\r")
+  player.watch_flight()
+  for pause in [100ms, 200ms] {
+    _ = player.wait(pause)
+    expect player.press("\r").contains("Wrong turn!")
+  }
+
+  // Those Enters weren't kept for later, and didn't lengthen the wait.
+  expect player.wait(each(2s, 400ms)).contains("Wrong turn!")
+  screen = player.press("\r")
+  expect screen.contains("Send the geese") and screen.contains("Grip 6")
+  expect player.app.draft.text == ""
+}
+
+test "there's no wait after a flight that's skipped" {
+  var player = Player.new(5)
+  screen = player.press("ship\r\r\r")
+  expect screen.contains("Leg 2 of 12") and screen.contains("Send the geese")
+  expect screen.contains("Grip 8")
 }
 
 test "a clear sound gets through, at a price" {
