@@ -101,6 +101,47 @@ test "there's no wait after a flight that's skipped" {
   expect screen.contains("Grip 8")
 }
 
+// A flight that leads to each kind of verdict: right, wrong, and the last before either ending.
+fn flight_to(is_right: Bool, is_last: Bool) -> App {
+  var player = Player.new()
+  if is_last and is_right { player.fly_to_leg(12) }
+  if is_last and not is_right { _ = player.press("boat\r\r\r".repeat(3)) }
+  _ = player.press(if is_right { "{player.safe_words()}\r" } else { "boat\r" })
+  player.app
+}
+
+test "Enter leaves any verdict, except in the half second after it came up by itself" {
+  start = flight_to(is_right: each(true, false), is_last: each(true, false))
+  is_skipped = each(true, false)
+  for delay in [0ms, 100ms, 499ms, 500ms, 700ms] {
+    // An Enter that puts away the rules or the question isn't an Enter at the verdict.
+    for cover_key in ["", "?", "\x1b"] {
+      var player = Player { app: start, session: ui.Session.new((80, 24)) }
+      _ = player.press(if is_skipped { "\r" } else { "" })
+      player.watch_flight()
+      _ = player.wait(delay / 2)
+      if cover_key != "" {
+        expect not player.press(cover_key).contains("Enter go on")
+        expect player.press("\r").contains("Enter go on")
+      }
+
+      expect player.wait(delay / 2).contains("He meant")
+      expect player.press("\r").contains("He meant") == (not is_skipped and delay < 500ms)
+    }
+  }
+}
+
+test "the wait is over in half a second, even if the game was suspended or out of sight" {
+  var player = Player.new()
+  _ = player.press("boat\r")
+  player.watch_flight()
+  player.session.resize(each((80, 24), (20, 5)))
+  _ = player.press("")
+  player.session.advance(500ms)
+  player.session.resize((80, 24))
+  expect player.press("\r").contains("Send the geese")
+}
+
 test "a clear sound gets through, at a price" {
   var player = Player.new()
   expect player.press("boat{right}").contains("“Boog”")
