@@ -1,7 +1,7 @@
 # Notes
 
 ## Open questions about the spec
-- **Should a late Enter, meant to skip the flight, pass over the verdict?** It does if the flight has just ended, and the verdict can't be seen again. It costs no grip. The alternative is to ignore Enter for a moment.
+None.
 
 ## Rules that must always hold
 1. The geese go by the mumble alone. They don't know which words I typed, or where I want to go.
@@ -13,6 +13,7 @@
 7. The words on the line are the words that I say, and within a journey only saying them changes my grip or my place.
 8. Laying out a journey always finishes.
 9. Any word in the vocabulary is said, in view or not, even if it was a typing mistake.
+10. Enter can't leave a verdict in the half second after it came up by itself. At any other time, it moves on.
 
 ## Other rules that a player would notice
 - The required landmark is always the farthest, so a tie is always a wrong turn.
@@ -23,6 +24,8 @@
 - With 1 grip left, he refuses to open his mouth.
 - Capitals are typed as small letters. Other characters, extra spaces, pasted text and letters with Ctrl or Alt don't reach the line.
 - Ctrl-H is Backspace, since some terminals send it for that key.
+- An Enter in a verdict's wait isn't kept for later, and doesn't lengthen it. ? and Esc work during the wait, and any key, Enter too, puts away the rules or the question.
+- That wait runs from the end of the flight, even behind the rules or the question, or while the window is too small.
 - Esc asks before it quits, except on the ending's screen.
 - Picking a sound shows what it will cost, or why he won't say the line.
 - Editing the line drops the choice of a clear sound.

@@ -20,6 +20,8 @@ He starts with 8 grip, and falls at 0. A clear sound costs 1, and a wrong turn c
 | ? | Show the rules |
 | Esc | Quit |
 
+When a flight ends by itself, Enter doesn't go on for half a second, so that a late skip can't throw the verdict away.
+
 ## What's proved
 Each of these holds unless the program panics.
 
@@ -35,7 +37,9 @@ Each of these holds unless the program panics.
 - A clear sound and a wrong turn cost what's said above, and no other direction costs anything. He gets one leg further just when the geese reach the target, and he never falls on the way to it.
 - No other key and no amount of waiting changes his grip, his place or the landscapes. The one exception is Enter after he's home or has fallen, which starts the next seed's journey with 8 grip.
 - Every leg has a description, made of words that are true of its target, that gets there with his mouth shut. Typing it and pressing Enter works however weak his grip is, and costs none.
-- Any key puts the rules away, and Enter moves on from a flight, a verdict or an ending. Apart from Ctrl-C or a signal, the game quits just when you answer y to its question, or press Esc at an ending.
+- Any key puts the rules away, and Enter moves on from a flight or an ending.
+- Only Enter leaves a verdict. It does so at any time but the half second after the flight ended by itself, and no key shortens or lengthens that wait.
+- Apart from Ctrl-C or a signal, the game quits just when you answer y to its question, or press Esc at an ending.
 - Handling a key always finishes. Typing and saying a line can't panic, leaving aside an overflow in the geese's sum and the stack that they use to compare two words.
 
 **The route**

@@ -1,4 +1,5 @@
 // What the player is doing, and what each key does about it. This knows nothing about the screen.
+// Times, such as `now`, are counted from the start of the program.
 import extra/tui { Key }
 import ./draft { Draft, UnknownWord, is_after_backspace, is_after_char, is_well_spelled, spells }
 import ./journey { Journey, Refusal, Turn, is_after_turn }
@@ -6,8 +7,17 @@ import ./route
 
 pub const flight_beats = 18
 
+// An Enter this soon after a flight ends by itself was meant to skip it. This isn't counted in
+// beats, since those stop while the game is suspended or the window is too small.
+const verdict_wait = 500ms
+
 // A flight keeps the grip that he had before it, so that the screen needn't spoil the verdict.
-pub type Stage = typing | flight(Turn, grip_before: Size) | verdict(Turn) | ending
+// A verdict keeps the time that its flight ended by itself, or none if that was skipped.
+pub type Stage =
+  | typing
+  | flight(Turn, grip_before: Size)
+  | verdict(Turn, arrived_at: Duration?)
+  | ending
 
 // What's in front of the game, and takes its keys.
 pub type Cover = rules | quit_question
@@ -39,7 +49,7 @@ spec fn suits(stage: Stage, journey: Journey) -> Bool {
   match stage {
     :typing => journey.status() is :flying
     :ending => journey.status() is not :flying
-    :flight(_, _) | :verdict(_) => true
+    :flight(_, _) | :verdict(_, _) => true
   }
 }
 
@@ -73,11 +83,12 @@ pub fn App.objection(self) -> Notice? {
   @journey.refusal(phrase).map(reason => Notice.refused(reason))
 }
 
-pub fn App.press(edit self, key: Key) {
+pub fn App.press(edit self, key: Key, now: Duration) {
   spec before = old self
   spec is_typing = before.cover is none and before.stage is :typing
   spec speaks = key is :enter and is_typing and can_say(before.draft, before.journey)
   spec restarts = key is :enter and before.cover is none and before.stage is :ending
+  spec is_too_soon = before.stage is :verdict(_, some(arrived_at)) and now - arrived_at < 500ms
 
   claim terminates
 
@@ -112,16 +123,20 @@ pub fn App.press(edit self, key: Key) {
     @journey.legs_done == before.journey.legs_done + 1 and @journey.grip == before.journey.grip
   }
 
-  // Nor can anything hold him between directions. Any key clears a cover, and Enter moves on.
+  // Nor can anything hold him for long between directions. Any key clears a cover, and Enter moves
+  // on, except in the half second after a verdict came up by itself.
   claim before.cover is none or @cover is none or @has_quit
   claim if key is :enter and before.cover is none {
     @cover is none and match before.stage {
       :typing => speaks or @stage is :typing
-      :flight(turn, _) => @stage == :verdict(turn)
-      :verdict(_) => @stage is :typing | :ending
+      :flight(turn, _) => @stage == :verdict(turn, none)
+      :verdict(_, _) => is_too_soon or @stage is :typing | :ending
       :ending => @stage is :typing
     }
   }
+
+  // Nothing else takes a verdict away, or changes how long its wait lasts.
+  claim if key is not :enter or before.cover is not none or is_too_soon { @stage == before.stage }
 
   // It quits just when the player says yes to the question, or presses Esc at an ending.
   claim before.has_quit
@@ -135,24 +150,28 @@ pub fn App.press(edit self, key: Key) {
     (some(_), _) => @cover = none
     (none, :char('?')) => @cover = :rules
     (none, :escape) => if @stage is :ending { @has_quit = true } else { @cover = :quit_question }
-    (none, _) => @play(key)
+    (none, _) => @play(key, now)
   }
 }
 
-fn App.play(edit self, key: Key) {
+fn App.play(edit self, key: Key, now: Duration) {
   match @stage {
     :typing => @edit_draft(key)
-    :flight(turn, _) => if key is :enter { @begin(:verdict(turn)) }
-    :verdict(_) => if key is :enter {
+    :flight(turn, _) => if key is :enter { @begin(:verdict(turn, none)) }
+    :verdict(_, some(arrived_at)) if now - arrived_at < verdict_wait => {}
+    :verdict(_, _) => if key is :enter {
       @begin(if @journey.status() is :flying { :typing } else { :ending })
     }
     :ending => if key is :enter { self = App { ..App.new(@seed +% 1), cover: none } }
   }
 }
 
-pub fn App.tick(edit self) {
+pub fn App.tick(edit self, now: Duration) {
+  // Time only ever ends a flight, and the verdict's wait starts at that moment.
+  claim @stage == old @stage or ((old @stage) is :flight(turn, _) and @stage == :verdict(turn, now))
+
   @beat += 1
-  if @stage is :flight(turn, _) and @beat > flight_beats { @begin(:verdict(turn)) }
+  if @stage is :flight(turn, _) and @beat > flight_beats { @begin(:verdict(turn, now)) }
 }
 
 fn App.begin(edit self, take stage: Stage) {

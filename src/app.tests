@@ -1,11 +1,13 @@
 fn App.type_in(edit self, keys: Str) {
   for char in keys.chars {
-    @press(match char {
+    key: Key = match char {
       '\r' => :enter
       '>' => :right
       '#' => :backspace
       else => :char(char)
-    })
+    }
+
+    @press(key, 0s)
   }
 }
 
@@ -32,12 +34,12 @@ test "what's typed in a flight, at a verdict or over the rules isn't said" {
 
 test "a flight lasts as long, however long he took to type" {
   var app = after("ship")
-  for _ in 0..100 { app.tick() }
-  app.press(:enter)
-  for _ in 0..flight_beats { app.tick() }
+  for _ in 0..100 { app.tick(0s) }
+  app.press(:enter, 0s)
+  for _ in 0..flight_beats { app.tick(0s) }
   expect app.stage is :flight(_, _)
-  app.tick()
-  expect app.stage is :verdict(_)
+  app.tick(0s)
+  expect app.stage is :verdict(_, _)
 }
 
 test "the seed picks the landscapes, and the next journey has the next seed's" {
@@ -47,6 +49,6 @@ test "the seed picks the landscapes, and the next journey has the next seed's" {
 
 test "Esc doesn't ask once the journey is over" {
   var app = after("boat\r\r\r".repeat(4))
-  app.press(:escape)
+  app.press(:escape, 0s)
   expect app.has_quit
 }

@@ -20,6 +20,16 @@ test "Esc and y quit, and the terminal is put back" {
   expect Stdout.out.contains("Honk!")
 }
 
+test "a verdict's wait goes by the clock" {
+  run_as_written()
+  (pressed_at, goes_on) = each((2.7s, false), (3.2s, true))
+  Stdin.after(1s, " ship\r")  // This flight ends at about 2.5s.
+  Stdin.after(pressed_at, "\r")
+  Stdin.after(6s, "\x03")
+  expect main() == 130 and Stdout.out.contains("Honk!")
+  expect Stdout.out.contains("Leg 2 of 12") == goes_on
+}
+
 test "Ctrl-C isn't a success" {
   run_as_written()
   Stdin.after(1s, "\x03")

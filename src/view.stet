@@ -41,12 +41,12 @@ pub fn show(edit app: App) {
 
 fn take_input(edit app: App) {
   ui.intercept_keys(event => {
-    app.press(key_of(event) else return false)
+    app.press(key_of(event) else return false, ui.elapsed())
     if app.has_quit { ui.quit() }
     true
   })
 
-  if ui.every("beat", beat_length) { app.tick() }
+  if ui.every("beat", beat_length) { app.tick(ui.elapsed()) }
 }
 
 // The game takes plain keys, and leaves chords such as Ctrl-C to the library.
@@ -83,7 +83,7 @@ fn draw_rules(edit page: Frame, beat: Size) {
 
 fn draw_game(edit page: Frame, app: App) {
   leg_index = match app.stage {
-    :flight(turn, _) | :verdict(turn) => turn.leg_index
+    :flight(turn, _) | :verdict(turn, _) => turn.leg_index
     :typing | :ending => min(app.journey.legs_done, app.journey.legs.size - 1)
   }
 
@@ -103,7 +103,7 @@ fn draw_game(edit page: Frame, app: App) {
       draw_rule(edit page, panel_row, "The geese are listening", plain)
       draw_keys(edit page, "Enter skip")
     }
-    :verdict(turn) => {
+    :verdict(turn, _) => {
       face = if turn.is_right { "(^=^)" } else { "(O=O)" }
       sky.draw_flyers(edit landscape, scene.column_of(leg, turn.destination), app.beat, face)
       scene.draw_mismatches(edit landscape, leg, turn.phrase.mumble())

@@ -154,7 +154,7 @@ test "a clear sound gets through, at a price" {
 // What the verdict on the screen says under this thing, such as "fits" or "2 off".
 fn Player.fit_shown(edit self, thing: Thing) -> Text {
   rows = @press("")
-  :verdict(turn) = @app.stage else panic("there's no verdict")
+  :verdict(turn, _) = @app.stage else panic("there's no verdict")
   leg = @app.journey.legs[turn.leg_index]
   position = leg.view().find_where(landmark => landmark.thing == thing) else panic("not in view")
   middle = scene.column_of(leg, position)
@@ -315,7 +315,7 @@ test "a key does the same on every terminal, wherever it's pressed" {
     each("boat{right}", "boat?", "boat\x1b", "boat\r", "boat\r\r", "boat\r\r\r".repeat(4))
   )
   var expected = copy player.app
-  expected.press(key)
+  expected.press(key, 0s)
   _ = player.press(ways_to_send(key)[each(0..ways_to_send(key).size)])
   expect page_of(player.app).text() == page_of(expected).text()
 }
