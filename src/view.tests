@@ -221,6 +221,18 @@ test "four wrong turns drop him, and he learns what would have worked" {
   expect screen.contains("He let go") and screen.contains("“ship” would have done it")
 }
 
+test "a wrong turn that drops him costs the last of his grip" {
+  (third, grip, fourth) =
+    each(("boat{left}", 1, "boat"), ("boat", 2, "boat{left}"), ("boat", 2, "boat"))
+  var player = Player.new(5)
+  expect player.press("boat\r\r\rboat\r\r\r{third}\r\r\r").contains("Grip {grip}")
+  screen = player.press("{fourth}\r\r")
+  expect screen.contains("Opening his mouth cost 1 grip.") == fourth.contains(left)
+  expect screen.contains(
+    "It fit as well, and was nearer. The swerve back costs the last of his grip.\n"
+  )
+}
+
 test "the game waits while the window is too small" {
   var player = Player.new()
   player.session.resize(each((79, 24), (80, 23), (20, 5)))
