@@ -233,6 +233,25 @@ test "a wrong turn that drops him costs the last of his grip" {
   )
 }
 
+test "the costs in a verdict add up to the grip that he lost, at any grip" {
+  grip = each(1..=8)
+  var start = Player.new()
+  while start.app.journey.grip > grip { _ = start.press("{start.safe_words()}{right}\r\r\r") }
+
+  // Of the landmarks' plain names, the target's ties with a decoy, and a decoy's may fit better.
+  names = start.app.journey.leg().view().map(landmark => "{landmark.thing.name}")
+  for line in names + [start.safe_words()] {
+    for arrow in ["", right, left] {
+      var player = Player { app: start.app, session: ui.Session.new((80, 24)) }
+      panel = player.press("{line}{arrow}\r\r").lines()[panel_row + 1..chart_row].join(" ")
+      charged = panel.words().filter_map(word => word.to_int()).sum()
+      grip_left = player.app.journey.grip
+      expect panel.contains("The swerve back costs the last of his grip.") == (grip_left == 0)
+      if grip_left == 0 { expect charged < grip } else { expect charged == grip - grip_left }
+    }
+  }
+}
+
 test "the game waits while the window is too small" {
   var player = Player.new()
   player.session.resize(each((79, 24), (80, 23), (20, 5)))
