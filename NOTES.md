@@ -14,6 +14,7 @@ None.
 8. Laying out a journey always finishes.
 9. Any word in the vocabulary is said, in view or not, even if it was a typing mistake.
 10. Enter can't leave a verdict in the half second after it came up by itself. At any other time, it moves on.
+11. A verdict never says that I lost more grip than I did.
 
 ## Other rules that a player would notice
 - The required landmark is always the farthest, so a tie is always a wrong turn.
@@ -21,6 +22,7 @@ None.
 - *Bull*, *bush*, *puss*, *brook* and *rook* have the vowel `uu`, or `UU` when it's clear, and *pool*, *blue* and *ewe* have `oo`. The stick blurs both to `oo`.
 - Words that aren't in the vocabulary, and more words than he has breath for, are refused.
 - After a wrong turn he tries the same landscape again. Grip never comes back.
+- Whenever a wrong turn leaves him with no grip, the verdict says "The swerve back costs the last of his grip."
 - With 1 grip left, he refuses to open his mouth.
 - Capitals are typed as small letters. Other characters, extra spaces, pasted text and letters with Ctrl or Alt don't reach the line.
 - Ctrl-H is Backspace, since some terminals send it for that key.

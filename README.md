@@ -55,10 +55,11 @@ Each of these holds unless the program panics.
 
       stet build slow/every_seed.stet -o tmp/every_seed && tmp/every_seed
 
+- That seeds 1 to 20 keep their journeys from one version to the next, and that each word said with his mouth shut keeps its result on them.
 - That a clear vowel tells apart words that are mumbled alike but have different vowels, such as *bull* and *pool*.
 - That the arrows reach every sound in turn, the preview of a line that has an unknown word, and which reason is given for a refusal.
 - That a flight ends by itself, that ? shows the rules, that Esc asks the question, and that `--seed` is read.
 - That the terminal's keys and the clock reach the game, and that Ctrl-C stops it, since the proofs start at `App.press` and `App.tick`.
-- The screen and its wording, including that each landmark has its own words and distance under it, that a picked sound's cost or refusal is shown, and that the terminal is put back afterward.
+- The screen and its wording, including that each landmark has its own words and distance under it, that a picked sound's cost or refusal is shown, that a verdict's costs add up to the grip that he lost, and that the terminal is put back afterward.
 
 The proofs take the tables of sounds, words and landmarks as given. The pronunciations in src/word.stet were written by hand, and haven't been checked against a dictionary.

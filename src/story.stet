@@ -44,7 +44,7 @@ pub fn complaint(notice: Notice) -> Text {
   }
 }
 
-pub fn verdict(leg: Leg, turn: Turn) -> Passage {
+pub fn verdict(leg: Leg, turn: Turn, grip_left: Size) -> Passage {
   mumble = turn.phrase.mumble()
   chosen = leg.view()[turn.destination]
   understood = mumble.words.map(heard => geese.closest_word(heard, chosen))
@@ -61,7 +61,8 @@ pub fn verdict(leg: Leg, turn: Turn) -> Passage {
   if not turn.is_right {
     is_tie = geese.mismatch(mumble, chosen) == geese.mismatch(mumble, leg.target)
     reason = if is_tie { "It fit as well, and was nearer." } else { "It was the better fit." }
-    lines.push("{reason} The swerve back costs {wrong_turn_cost} grip.")
+    cost = if grip_left == 0 { "the last of his" } else { "{wrong_turn_cost}" }
+    lines.push("{reason} The swerve back costs {cost} grip.")
   }
 
   Passage { heading: if turn.is_right { "Honk! Right on course" } else { "Wrong turn!" }, lines }

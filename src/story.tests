@@ -11,6 +11,9 @@ test "a verdict fits its four rows of the screen" (
   _ = leg.add_decoy(decoy)
   var journey = Journey.new([leg])
   clear: Spot? = if is_mouth_open { Spot { word: 0, sound: 0 } } else { none }
-  lines = verdict(leg, journey.say(Phrase { words, clear })).lines
-  expect lines.size <= 4 and lines.all(line => line.char_count() <= 77)
+  turn = journey.say(Phrase { words, clear })
+  for grip_left in [journey.grip, 0] {
+    lines = verdict(leg, turn, grip_left).lines
+    expect lines.size <= 4 and lines.all(line => line.char_count() <= 77)
+  }
 }

@@ -107,7 +107,7 @@ fn draw_game(edit page: Frame, app: App) {
       face = if turn.is_right { "(^=^)" } else { "(O=O)" }
       sky.draw_flyers(edit landscape, scene.column_of(leg, turn.destination), app.beat, face)
       scene.draw_mismatches(edit landscape, leg, turn.phrase.mumble())
-      draw_passage(edit page, story.verdict(leg, turn), turn.is_right)
+      draw_passage(edit page, story.verdict(leg, turn, app.journey.grip), turn.is_right)
       draw_keys(edit page, "Enter go on")
     }
     :ending => {
