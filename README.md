@@ -51,7 +51,7 @@ Each of these holds unless the program panics.
 - The search panics if none of a leg's 200 drafts passes. It isn't proved that no seed does so.
 
 ## What's only tested
-- That the search doesn't give up, and that no target comes twice. The tests try 43 fixed seeds and some generated ones, and check on a sample that over a third of the drafts pass, for every target in every country. slow/every_seed.stet flies all 100,000 seeds that a new game can draw. Run it after changing the vocabulary or the search. It takes about ten minutes on four cores:
+- That the search doesn't give up, and that no target comes twice. The tests try 43 fixed seeds and some generated ones, and check on a sample that over a third of the drafts pass, for every target in every country. slow/every_seed.stet flies all 100,000 seeds that a new game can draw. Run it after changing the vocabulary or the search. It takes 10 to 25 minutes on four cores:
 
       stet build slow/every_seed.stet -o tmp/every_seed && tmp/every_seed
 
