@@ -13,7 +13,7 @@ fn can_be_flown(seed: Int) -> Bool {
     _ = journey.say(Phrase { words: leg.safe_words }) catch _ { return false }
   }
 
-  has_no_repeat = Set.of(legs.map(leg => leg.target.thing)).size == legs.size
+  has_no_repeat = Set.of(legs.map(leg => leg.landscape.target.thing)).size == legs.size
   has_no_repeat and journey.status() is :home and journey.grip == full_grip
 }
 

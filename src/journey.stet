@@ -61,8 +61,8 @@ pub spec fn is_after_turn(before: Journey, turn: Turn, after: Journey) -> Bool {
   }
 
   turn.leg_index == before.legs_done
-    and turn.destination == leg.destination(turn.phrase)
-    and turn.is_right == (turn.destination == leg.target_position())
+    and turn.destination == leg.landscape.destination(turn.phrase)
+    and turn.is_right == (turn.destination == leg.landscape.target_position())
     and identical(after.legs, before.legs)
     and after.grip == before.grip - cost
     and after.legs_done == before.legs_done + if turn.is_right { 1 } else { 0 }
@@ -96,8 +96,8 @@ pub fn Journey.say(edit self, phrase: Phrase) -> Turn {
   }
 
   if @refusal(phrase) is some(refusal) { fail refusal }
-  destination = @leg().destination(phrase)
-  is_right = destination == @leg().target_position()
+  destination = @leg().landscape.destination(phrase)
+  is_right = destination == @leg().landscape.target_position()
   turn = Turn { leg_index: @legs_done, phrase, destination, is_right }
 
   if phrase.clear is not none { @grip -= clear_sound_cost }

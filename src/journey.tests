@@ -20,7 +20,7 @@ test "the same wrong words give the same wrong turn, until he falls" {
   var journey = boats(2)
   for grip in [6, 4, 2, 0] {
     turn = journey.say(boat)
-    expect journey.leg().view()[turn.destination].thing == :goat and not turn.is_right
+    expect journey.leg().landscape.view()[turn.destination].thing == :goat and not turn.is_right
     expect journey.grip == grip and journey.legs_done == 0
   }
 

@@ -7,15 +7,15 @@ test "a decoy may spoil the plain name, but not the safe words" {
   expect not leg.add_decoy(Landmark { ..goat, thing: :sheep })
   expect not leg.add_decoy(boat)
 
-  expect leg.view() == [goat, boat]
-  expect leg.destination(Phrase { words: [:boat] }) == 0
-  expect leg.destination(Phrase { words: [:ship] }) == leg.target_position()
+  expect leg.landscape.view() == [goat, boat]
+  expect leg.landscape.destination(Phrase { words: [:boat] }) == 0
+  expect leg.landscape.destination(Phrase { words: [:ship] }) == leg.landscape.target_position()
 }
 
 test "the safe words work, whatever decoys are offered" (decoys: [Landmark; 8]) {
   var leg = Leg.new(boat, [:red, :boat])
   for decoy in decoys { _ = leg.add_decoy(decoy) }
-  expect leg.view()[leg.destination(Phrase { words: [:red, :boat] })] == boat
+  expect leg.landscape.view()[leg.landscape.destination(Phrase { words: [:red, :boat] })] == boat
 }
 
 test "decoys stay in the order that they were added, and the nearest wins a tie" {
@@ -24,6 +24,6 @@ test "decoys stay in the order that they were added, and the nearest wins a tie"
   (near, far) = each((goat, toad), (toad, goat))
   var leg = Leg.new(boat, [:ship])
   expect leg.add_decoy(near) and leg.add_decoy(far)
-  expect leg.view() == [near, far, boat]
-  expect leg.destination(Phrase { words: [each(Word.boat, :goat, :toad)] }) == 0
+  expect leg.landscape.view() == [near, far, boat]
+  expect leg.landscape.destination(Phrase { words: [each(Word.boat, :goat, :toad)] }) == 0
 }

@@ -3,6 +3,7 @@
 import random { Rng }
 import ./geese
 import ./landmark { Color, Condition, Landmark, Thing }
+import ./landscape { Landscape }
 import ./leg { Leg, tells_apart }
 import ./speech { Phrase }
 import ./word { Word }
@@ -35,23 +36,26 @@ pub fn country_of(leg_index: Size) -> Country {
 }
 
 spec fn suits(leg: Leg, country: Country) -> Bool {
-  leg.decoys.size == country.decoy_count and leg.breath() == country.breath
+  leg.landscape.decoys.size == country.decoy_count and leg.breath() == country.breath
 }
 
 // Whether the geese would fly to a decoy, if he said just this word with his mouth shut.
-spec fn misleads(word: Word, leg: Leg) -> Bool {
-  any decoy in leg.decoys { not tells_apart([word], leg.target, decoy) }
+spec fn misleads(word: Word, landscape: Landscape) -> Bool {
+  any decoy in landscape.decoys { not tells_apart([word], landscape.target, decoy) }
 }
 
 spec fn is_tricky(leg: Leg) -> Bool {
-  misleads(leg.target.thing.words[0], leg)
-    and (leg.breath() == 1 or every word in leg.target.words() { misleads(word, leg) })
+  misleads(leg.landscape.target.thing.words[0], leg.landscape)
+    and (leg.breath() == 1
+      or every word in leg.landscape.target.words() { misleads(word, leg.landscape) })
 }
 
 // Every journey starts with a boat that sounds like a goat, and ends at the lake.
 pub fn plan(seed: Int) -> List<Leg> {
   claim terminates
-  claim result.size == 12 and result[0].target.thing == :boat and result[11].target.thing == :lake
+  claim result.size == 12
+    and result[0].landscape.target.thing == :boat
+    and result[11].landscape.target.thing == :lake
   claim every index, leg in result { suits(leg, country_of(index)) and is_tricky(leg) }
 
   var rng = random.new(seed)
@@ -69,7 +73,7 @@ pub fn plan(seed: Int) -> List<Leg> {
 }
 
 fn first_leg() -> Leg {
-  claim result.target.thing == :boat and suits(result, :meadows) and is_tricky(result)
+  claim result.landscape.target.thing == :boat and suits(result, :meadows) and is_tricky(result)
 
   var leg = Leg.new(Landmark { condition: :wet, color: :red, thing: :boat }, [:ship])
   for decoy in [
@@ -79,14 +83,14 @@ fn first_leg() -> Leg {
     if not leg.add_decoy(decoy) { panic("the first leg's decoys don't sound like a ship") }
   }
 
-  proof twin_spoils(:boat, :goat, leg.target, leg.decoys[0])
+  proof twin_spoils(:boat, :goat, leg.landscape.target, leg.landscape.decoys[0])
   leg
 }
 
 // If the attempts run out, it makes do with the puzzles that it has found, which may be none.
 fn tricky_leg(edit rng: Rng, thing: Thing, country: Country, attempts: Size) -> Leg? {
   claim if result is some(leg) {
-    leg.target.thing == thing and suits(leg, country) and is_tricky(leg)
+    leg.landscape.target.thing == thing and suits(leg, country) and is_tricky(leg)
   }
 
   var drafts = List<Leg>()
@@ -103,19 +107,23 @@ fn tricky_leg(edit rng: Rng, thing: Thing, country: Country, attempts: Size) -> 
 
 // Gives up if none of the candidates for a decoy will do.
 fn draft_leg(edit rng: Rng, thing: Thing, country: Country) -> Leg? {
-  claim if result is some(leg) { leg.target.thing == thing and suits(leg, country) }
+  claim if result is some(leg) { leg.landscape.target.thing == thing and suits(leg, country) }
 
   target = Landmark { ..random_landmark(edit rng), thing }
   var leg = Leg.new(target, rng.sample(target.words()[1..], country.breath))
   for placed in 0..country.decoy_count {
     // The prover can find this, but only by a long search.
-    invariant leg.target == target and leg.breath() == country.breath and leg.decoys.size == placed
+    invariant leg.landscape.target == target
+      and leg.breath() == country.breath
+      and leg.landscape.decoys.size == placed
 
     var options = List<(Landmark, Leg)>()
     for _ in 0..candidates_per_decoy {
       decoy = random_landmark(edit rng)
       var extended = copy leg
-      if belongs(decoy, leg) and extended.add_decoy(decoy) { options.push((decoy, extended)) }
+      if belongs(decoy, leg.landscape) and extended.add_decoy(decoy) {
+        options.push((decoy, extended))
+      }
     }
 
     // Where two spoil as many words, one that does it by sound beats one that looks the same.
@@ -136,8 +144,9 @@ fn random_landmark(edit rng: Rng) -> Landmark {
 }
 
 // Keeps the landscape varied, so that the trouble comes from sounds and not from look-alikes.
-fn belongs(decoy: Landmark, leg: Leg) -> Bool {
-  shared_traits(decoy, leg.target) <= 1 and leg.decoys.all(other => other.thing != decoy.thing)
+fn belongs(decoy: Landmark, landscape: Landscape) -> Bool {
+  shared_traits(decoy, landscape.target) <= 1
+    and landscape.decoys.all(other => other.thing != decoy.thing)
 }
 
 fn shared_traits(a: Landmark, b: Landmark) -> Int {
@@ -148,40 +157,44 @@ fn shared_traits(a: Landmark, b: Landmark) -> Int {
 fn is_puzzle(leg: Leg) -> Bool {
   claim if result { is_tricky(leg) }
 
-  words = leg.target.words()
-  not is_safe([words[0]], leg)
-    and (leg.breath() == 1 or words.all(word => not is_safe([word], leg)))
+  words = leg.landscape.target.words()
+  not is_safe([words[0]], leg.landscape)
+    and (leg.breath() == 1 or words.all(word => not is_safe([word], leg.landscape)))
 }
 
 // How easy it is to hit on a safe description. Of the things that make it easy, the plain name
 // counts most, then single words, and then pairs.
 fn ease(leg: Leg) -> (Bool, Int, Int) {
-  words = leg.target.words()
+  words = leg.landscape.target.words()
   var pair_count = 0
   if leg.breath() > 1 {
     for at, first in words {
-      pair_count += words[..at].count(word => is_safe([first, word], leg))
+      pair_count += words[..at].count(word => is_safe([first, word], leg.landscape))
     }
   }
 
-  (is_safe([words[0]], leg), words.count(word => is_safe([word], leg)), pair_count)
+  (
+    is_safe([words[0]], leg.landscape),
+    words.count(word => is_safe([word], leg.landscape)),
+    pair_count,
+  )
 }
 
 // A quick way to tell whether words that are true of the target would lead the geese to it.
-fn is_safe(words: [Word], leg: Leg) -> Bool {
-  claim if not result and words is [word] { misleads(word, leg) }
+fn is_safe(words: [Word], landscape: Landscape) -> Bool {
+  claim if not result and words is [word] { misleads(word, landscape) }
 
   prove every word in words {
-    every decoy in leg.decoys {
+    every decoy in landscape.decoys {
       every twin in decoy.words() {
-        if are_twins(word, twin) { not tells_apart([word], leg.target, decoy) }
+        if are_twins(word, twin) { not tells_apart([word], landscape.target, decoy) }
       }
     }
   } by {
-    twin_spoils(word, twin, leg.target, decoy)
+    twin_spoils(word, twin, landscape.target, decoy)
   }
 
-  not leg.decoys.any(decoy => {
+  not landscape.decoys.any(decoy => {
     decoy_words = decoy.words()
     words.all(word => decoy_words.any(other => are_twins(word, other)))
   })

@@ -3,18 +3,18 @@ import sha256
 import ./speech { Phrase }
 
 fn reaches_target(words: [Word], leg: Leg) -> Bool {
-  leg.view()[leg.destination(Phrase { words })] == leg.target
+  leg.landscape.view()[leg.landscape.destination(Phrase { words })] == leg.landscape.target
 }
 
 fn check_route(legs: [Leg]) {
   expect legs.size == 12
-  expect legs[0].target.thing == :boat and legs[11].target.thing == :lake
-  expect Set.of(legs.map(leg => leg.target.thing)).size == 12
-  expect legs.map(leg => leg.view().size) == [3, 3, 3, 4, 4, 4, 5, 5, 5, 5, 5, 5]
+  expect legs[0].landscape.target.thing == :boat and legs[11].landscape.target.thing == :lake
+  expect Set.of(legs.map(leg => leg.landscape.target.thing)).size == 12
+  expect legs.map(leg => leg.landscape.view().size) == [3, 3, 3, 4, 4, 4, 5, 5, 5, 5, 5, 5]
   expect legs.map(leg => leg.breath()) == [1, 1, 1, 1, 1, 1, 1, 1, 1, 2, 2, 2]
   for leg in legs {
-    words = leg.target.words()
-    expect Set.of(leg.decoys.map(decoy => decoy.thing)).size == leg.decoys.size
+    words = leg.landscape.target.words()
+    expect Set.of(leg.landscape.decoys.map(decoy => decoy.thing)).size == leg.landscape.decoys.size
     expect reaches_target(leg.safe_words, leg)
     expect not reaches_target([words[0]], leg)
     if leg.breath() == 2 { expect not words.any(word => reaches_target([word], leg)) }
@@ -32,9 +32,9 @@ test "any number is a seed" {
 test "a generated seed gives a sound route" (seed: Int) { check_route(plan(seed)) }
 
 test "a seed always gives the same journey, and another seed gives another" {
-  views = plan(7).map(leg => leg.view())
-  expect plan(7).map(leg => leg.view()) == views
-  expect plan(8).map(leg => leg.view()) != views
+  views = plan(7).map(leg => leg.landscape.view())
+  expect plan(7).map(leg => leg.landscape.view()) == views
+  expect plan(8).map(leg => leg.landscape.view()) != views
 }
 
 // Players pass seeds on, so this digest should change only when journeys are meant to.
@@ -42,12 +42,15 @@ test "seeds keep their journeys, and words said with his mouth shut keep their r
   var record = ""
   for seed in 1..=20 {
     for leg in plan(seed) {
-      record.add("{leg.view().map(landmark => landmark.name()).join(", ")}\n")
+      record.add("{leg.landscape.view().map(landmark => landmark.name()).join(", ")}\n")
       record.add("{leg.safe_words.map(word => word.name).join(" ")}\n")
       for word in Word.all {
         phrase = Phrase { words: [word] }
-        for landmark in leg.view() { record.add("{geese.mismatch(phrase.mumble(), landmark)} ") }
-        record.add("{phrase.mumble().spelling()} {leg.destination(phrase)}\n")
+        for landmark in leg.landscape.view() {
+          record.add("{geese.mismatch(phrase.mumble(), landmark)} ")
+        }
+
+        record.add("{phrase.mumble().spelling()} {leg.landscape.destination(phrase)}\n")
       }
     }
   }
@@ -58,9 +61,9 @@ test "seeds keep their journeys, and words said with his mouth shut keep their r
 
 test "the quick test for safe words agrees with the geese" {
   for leg in plan(9) {
-    for first in leg.target.words() {
-      for second in leg.target.words() {
-        expect is_safe([first, second], leg) == reaches_target([first, second], leg)
+    for first in leg.landscape.target.words() {
+      for second in leg.landscape.target.words() {
+        expect is_safe([first, second], leg.landscape) == reaches_target([first, second], leg)
       }
     }
   }

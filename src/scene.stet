@@ -1,9 +1,9 @@
-// Draws a leg's landscape, with each landmark's words beneath it.
+// Draws a landscape, with each landmark's words beneath it.
 import extra/tui { Frame, Style }
 import ./art
 import ./geese
 import ./landmark { Landmark }
-import ./leg { Leg }
+import ./landscape { Landscape }
 import ./speech { Mumble }
 import ./word { Word }
 
@@ -21,9 +21,9 @@ const goal = Style { color: :yellow, bold: true, reverse: true }
 
 // The column of the middle of a landmark. The view is turned by a different amount for each
 // target, so that the target isn't always at the right-hand end.
-pub fn column_of(leg: Leg, position: Size) -> Int {
-  count = leg.view().size
-  place = (position + Int(leg.target.thing) + Int(leg.target.color) + 1) % count
+pub fn column_of(landscape: Landscape, position: Size) -> Int {
+  count = landscape.view().size
+  place = (position + Int(landscape.target.thing) + Int(landscape.target.color) + 1) % count
   width * (2 * place + 1) / (2 * count)
 }
 
@@ -31,12 +31,12 @@ pub fn put_centered(edit frame: Frame, middle: Int, row: Int, text: Str, style: 
   frame.put(middle - text.char_count() / 2, row, text, style)
 }
 
-pub fn draw_landscape(edit frame: Frame, leg: Leg) {
+pub fn draw_landscape(edit frame: Frame, landscape: Landscape) {
   frame.put(0, ground_row, `"`.repeat(width), grass)
-  for position, landmark in leg.view() {
-    middle = column_of(leg, position)
+  for position, landmark in landscape.view() {
+    middle = column_of(landscape, position)
     draw_landmark(edit frame, middle, landmark)
-    if position == leg.target_position() {
+    if position == landscape.target_position() {
       put_centered(edit frame, middle, ground_row, " » {landmark.thing.name} « ", goal)
     }
 
@@ -46,12 +46,12 @@ pub fn draw_landscape(edit frame: Frame, leg: Leg) {
 }
 
 // Shows how far the mumble was from each landmark, beside its distance.
-pub fn draw_mismatches(edit frame: Frame, leg: Leg, mumble: Mumble) {
-  for position, landmark in leg.view() {
+pub fn draw_mismatches(edit frame: Frame, landscape: Landscape, mumble: Mumble) {
+  for position, landmark in landscape.view() {
     mismatch = geese.mismatch(mumble, landmark)
     caption = "{position + 1} mi, {if mismatch == 0 { "fits" } else { "{mismatch} off" }}"
     style = if mismatch == 0 { Style { color: :cyan, bold: true } } else { Style { dim: true } }
-    put_centered(edit frame, column_of(leg, position), caption_row, caption, style)
+    put_centered(edit frame, column_of(landscape, position), caption_row, caption, style)
   }
 }
 

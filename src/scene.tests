@@ -1,15 +1,18 @@
+import ./leg { Leg }
 import ./route
 
 fn drawn(leg: Leg) -> Text {
   var frame = Frame.new((width, height))
-  draw_landscape(edit frame, leg)
+  draw_landscape(edit frame, leg.landscape)
   frame.text()
 }
 
 test "every word of every landmark can be read, and doesn't run into its neighbor's" {
   for leg in route.plan(each(0..20)) {
     shown = drawn(leg).words().list()
-    for landmark in leg.view() { expect landmark.words().all(word => shown.has(word.name)) }
+    for landmark in leg.landscape.view() {
+      expect landmark.words().all(word => shown.has(word.name))
+    }
   }
 }
 
@@ -17,8 +20,9 @@ test "the target is marked, and turns up in every place from left to right" {
   var columns = Set<Int>()
   for seed in 0..10 {
     for leg in route.plan(seed)[6..] {
-      expect drawn(leg).count("»") == 1 and drawn(leg).contains("» {leg.target.thing.name} «")
-      columns.add(column_of(leg, leg.target_position()))
+      expect drawn(leg).count("»") == 1
+        and drawn(leg).contains("» {leg.landscape.target.thing.name} «")
+      columns.add(column_of(leg.landscape, leg.landscape.target_position()))
     }
   }
 
@@ -27,8 +31,8 @@ test "the target is marked, and turns up in every place from left to right" {
 
 // The words in the landmark's share of the screen's columns. Every character here is one cell wide.
 fn words_under(leg: Leg, position: Size) -> List<Text> {
-  share = width / leg.view().size
-  start = column_of(leg, position) - share / 2
+  share = width / leg.landscape.view().size
+  start = column_of(leg.landscape, position) - share / 2
   var cut_out = ""
   for line in drawn(leg).lines()[ground_row..] {
     for column, char in line.char_list() {
@@ -43,11 +47,11 @@ fn words_under(leg: Leg, position: Size) -> List<Text> {
 
 test "each landmark's own words, distance and mark are drawn under it" {
   for leg in route.plan(each(0..5)) {
-    for position, landmark in leg.view() {
+    for position, landmark in leg.landscape.view() {
       shown = words_under(leg, position)
       expect shown.filter_map(word => Word.from_name(word)) == landmark.words()
       expect shown.filter_map(word => word.to_int()) == [position + 1]
-      expect shown.has("»") == (landmark == leg.target)
+      expect shown.has("»") == (landmark == leg.landscape.target)
     }
   }
 }

@@ -88,37 +88,47 @@ fn draw_game(edit page: Frame, app: App) {
   }
 
   leg = app.journey.legs[leg_index]
-  var landscape = Frame.new((width, scene.height))
-  if app.stage is not :ending { scene.draw_landscape(edit landscape, leg) }
+  var picture = Frame.new((width, scene.height))
+  if app.stage is not :ending { scene.draw_landscape(edit picture, leg.landscape) }
 
   match app.stage {
     :typing => {
-      sky.draw_flyers(edit landscape, width / 2, app.beat)
+      sky.draw_flyers(edit picture, width / 2, app.beat)
       draw_rule(edit page, panel_row, story.task(leg), accent)
       draw_draft(edit page, app)
       draw_keys(edit page, "Enter say it   ←→ pick one clear sound")
     }
     :flight(turn, _) => {
-      sky.draw_flight(edit landscape, turn.phrase, scene.column_of(leg, turn.destination), app.beat)
+      sky.draw_flight(
+        edit picture,
+        turn.phrase,
+        scene.column_of(leg.landscape, turn.destination),
+        app.beat,
+      )
       draw_rule(edit page, panel_row, "The geese are listening", plain)
       draw_keys(edit page, "Enter skip")
     }
     :verdict(turn, _) => {
       face = if turn.is_right { "(^=^)" } else { "(O=O)" }
-      sky.draw_flyers(edit landscape, scene.column_of(leg, turn.destination), app.beat, face)
-      scene.draw_mismatches(edit landscape, leg, turn.phrase.mumble())
+      sky.draw_flyers(
+        edit picture,
+        scene.column_of(leg.landscape, turn.destination),
+        app.beat,
+        face,
+      )
+      scene.draw_mismatches(edit picture, leg.landscape, turn.phrase.mumble())
       draw_passage(edit page, story.verdict(leg, turn, app.journey.grip), turn.is_right)
       draw_keys(edit page, "Enter go on")
     }
     :ending => {
       is_home = app.journey.status() is :home
-      sky.draw_ending(edit landscape, is_home, app.beat)
+      sky.draw_ending(edit picture, is_home, app.beat)
       draw_passage(edit page, story.ending(app.journey), is_home)
       draw_keys(edit page, "Enter new journey")
     }
   }
 
-  page.put_frame(0, scene_row, landscape)
+  page.put_frame(0, scene_row, picture)
   grip = if app.stage is :flight(_, grip_before) { grip_before } else { app.journey.grip }
   draw_header(edit page, leg_index, grip)
   draw_chart(edit page)

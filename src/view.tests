@@ -156,8 +156,9 @@ fn Player.fit_shown(edit self, thing: Thing) -> Text {
   rows = @press("")
   :verdict(turn, _) = @app.stage else panic("there's no verdict")
   leg = @app.journey.legs[turn.leg_index]
-  position = leg.view().find_where(landmark => landmark.thing == thing) else panic("not in view")
-  middle = scene.column_of(leg, position)
+  position =
+    leg.landscape.view().find_where(landmark => landmark.thing == thing) else panic("not in view")
+  middle = scene.column_of(leg.landscape, position)
   caption = rows.lines()[panel_row - 1].pad_end(width)[middle - 8..middle + 8]
   caption.trim().trim_prefix("{position + 1} mi, ")
 }
@@ -239,7 +240,7 @@ test "the costs in a verdict add up to the grip that he lost, at any grip" {
   while start.app.journey.grip > grip { _ = start.press("{start.safe_words()}{right}\r\r\r") }
 
   // Of the landmarks' plain names, the target's ties with a decoy, and a decoy's may fit better.
-  names = start.app.journey.leg().view().map(landmark => "{landmark.thing.name}")
+  names = start.app.journey.leg().landscape.view().map(landmark => "{landmark.thing.name}")
   for line in names + [start.safe_words()] {
     for arrow in ["", right, left] {
       var player = Player { app: start.app, session: ui.Session.new((80, 24)) }
@@ -383,7 +384,7 @@ test "whatever is pressed, only saying something changes his grip or his place" 
     leg = before.legs[min(before.legs_done, 11)]
     pressed: Text = match move {
       :safe_words => "{leg.safe_words.map(word => word.name).join(" ")}\r\r\r"
-      :other_word(at) => leg.target.words()[at % leg.target.words().size].name
+      :other_word(at) => leg.landscape.target.words()[at % leg.landscape.target.words().size].name
       :keys(at) => keys[at % keys.size]
       :wait => ""
     }
