@@ -1,10 +1,11 @@
-// Lays out a journey from a seed. This only searches for tricky landscapes. It's `Leg` that keeps
-// each of them solvable.
+// Lays out a journey from a seed. This only searches for tricky landscapes. It's `Leg` and
+// `SideTrip` that keep each of them solvable.
 import random { Rng }
 import ./geese
 import ./landmark { Color, Condition, Landmark, Thing }
 import ./landscape { Landscape }
 import ./leg { Leg, tells_apart }
+import ./side_trip { SideTrip }
 import ./speech { Phrase }
 import ./word { Word }
 
@@ -19,14 +20,18 @@ pub table Country | title: Str      | decoy_count: Size | breath: Size | draft_c
 const legs_per_country = 3
 pub const leg_count = legs_per_country * Country.all.size
 
+// The legs that a side trip follows, counting from 1.
+pub const legs_before_side_trips: [Size; 7] = [2, 4, 5, 7, 8, 10, 11]
+
 // A random seed is kept short, so that it's easy to pass on.
 pub const random_seed_count = 100_000
 
 // Looking at more of these makes the legs harder, and more alike from one journey to the next.
 const candidates_per_decoy = 60
 
-// More than a third of all drafts are puzzles, for any target in any country. So the chance that
-// none of this many is, for even one of the 2^64 seeds, is too small to matter.
+// For any target in any country, over a third of a leg's drafts will do, and over a quarter of a
+// side trip's. So the chance that none of this many does, for even one of the 2^64 seeds, is too
+// small to matter.
 const max_attempts = 200
 
 pub fn country_of(leg_index: Size) -> Country {
@@ -135,6 +140,93 @@ fn draft_leg(edit rng: Rng, thing: Thing, country: Country) -> Leg? {
   leg
 }
 
+// These have a generator of their own, so that they and the legs don't affect each other.
+pub fn plan_side_trips(seed: Int) -> List<SideTrip> {
+  claim terminates
+  claim result.size == 7 and result[0].landscape.target.thing == :duck
+  claim every trip in result { 2 <= trip.landscape.decoys.size <= 4 }
+  claim every trip in result[1..] { is_hard_to_guess(trip.landscape) }
+
+  var rng = random.stream(seed, 1)
+  var things = Thing.all.filter(thing => thing is not :duck)
+  rng.shuffle(edit things)
+
+  var trips: List<SideTrip> = [first_side_trip()]
+  for index in 1..legs_before_side_trips.size {
+    country = country_of(legs_before_side_trips[index] - 1)
+    trip = tricky_side_trip(edit rng, things[index], country, max_attempts)
+    trips.push(trip else panic("every thing can be made a side trip of"))
+  }
+
+  trips
+}
+
+fn first_side_trip() -> SideTrip {
+  landscape = Landscape {
+    target: Landmark { condition: :cold, color: :white, thing: :duck },
+    decoys: [
+      Landmark { condition: :bright, color: :gold, thing: :dog },
+      Landmark { condition: :foul, color: :green, thing: :hill },
+    ],
+  }
+
+  SideTrip.of(landscape) else panic("only a clear sound tells the duck from the dog and the hill")
+}
+
+fn tricky_side_trip(edit rng: Rng, thing: Thing, country: Country, attempts: Size) -> SideTrip? {
+  claim if result is some(trip) {
+    trip.landscape.target.thing == thing
+      and trip.landscape.decoys.size == country.decoy_count
+      and is_hard_to_guess(trip.landscape)
+  }
+
+  for _ in 0..attempts {
+    draft = draft_side_trip(edit rng, thing, country) else continue
+
+    // The quickest test comes first, and the slowest last.
+    if safe_word_count(draft) == 0
+        and is_hard_to_guess(draft)
+        and SideTrip.of(draft) is some(trip) {
+      return trip
+    }
+  }
+
+  none
+}
+
+// Each decoy is the candidate that leaves the fewest safe words. Gives up if none of them belongs.
+fn draft_side_trip(edit rng: Rng, thing: Thing, country: Country) -> Landscape? {
+  claim if result is some(draft) {
+    draft.target.thing == thing and draft.decoys.size == country.decoy_count
+  }
+
+  target = Landmark { ..random_landmark(edit rng), thing }
+  var draft = Landscape { target, decoys: [] }
+  for _ in 0..country.decoy_count {
+    var options = List<Landmark>()
+    for _ in 0..candidates_per_decoy {
+      decoy = random_landmark(edit rng)
+      if belongs(decoy, draft) { options.push(decoy) }
+    }
+
+    best = try options.min_by(decoy => {
+      var extended = copy draft
+      extended.decoys.push(decoy)
+      (safe_word_count(extended), shared_traits(decoy, target))
+    })
+
+    draft.decoys.push(best)
+  }
+
+  draft
+}
+
+// At most a third of the ways to open his mouth may get there.
+fn is_hard_to_guess(landscape: Landscape) -> Bool {
+  ways = side_trip.clear_ways(landscape.target)
+  3 * ways.count(way => landscape.is_solved_by(way)) <= ways.size
+}
+
 fn random_landmark(edit rng: Rng) -> Landmark {
   Landmark {
     condition: Condition.all[rng.below(Condition.all.size)],
@@ -173,11 +265,11 @@ fn ease(leg: Leg) -> (Bool, Int, Int) {
     }
   }
 
-  (
-    is_safe([words[0]], leg.landscape),
-    words.count(word => is_safe([word], leg.landscape)),
-    pair_count,
-  )
+  (is_safe([words[0]], leg.landscape), safe_word_count(leg.landscape), pair_count)
+}
+
+fn safe_word_count(landscape: Landscape) -> Int {
+  landscape.target.words().count(word => is_safe([word], landscape))
 }
 
 // A quick way to tell whether words that are true of the target would lead the geese to it.

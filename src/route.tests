@@ -1,6 +1,6 @@
 import codec
 import sha256
-import ./speech { Phrase }
+import ./speech { Phrase, Spot }
 
 fn reaches_target(words: [Word], leg: Leg) -> Bool {
   leg.landscape.view()[leg.landscape.destination(Phrase { words })] == leg.landscape.target
@@ -88,4 +88,70 @@ test "more than a third of the drafts are puzzles, for every target in every cou
   }
 
   expect puzzle_count > 10
+}
+
+// Counts the ways to open his mouth that reach the target, and all that there are.
+fn count_clear_ways(landscape: Landscape) -> (Int, Int) {
+  var wins = 0, total = 0
+  for word in landscape.target.words() {
+    for sound in 0..word.sounds.size {
+      mumble = Phrase { words: [word], clear: Spot { word: 0, sound } }.mumble()
+      if geese.choose(mumble, landscape.view()) == landscape.decoys.size { wins += 1 }
+      total += 1
+    }
+  }
+
+  (wins, total)
+}
+
+fn check_side_trips(trips: [SideTrip]) {
+  expect trips[0].landscape.view().map(landmark => landmark.name())
+    == ["bright gold dog", "foul green hill", "cold white duck"]
+  expect trips.map(trip => trip.landscape.view().size) == [3, 4, 4, 5, 5, 5, 5]
+  expect Set.of(trips.map(trip => trip.landscape.target.thing)).size == 7
+  for trip in trips[1..] {
+    (wins, total) = count_clear_ways(trip.landscape)
+    expect 1 <= wins <= total / 3
+  }
+}
+
+test "the side trips start with the duck, mark different things, and are hard to guess" {
+  check_side_trips(plan_side_trips(each(0..20)))
+}
+
+test "any number is a seed for side trips" {
+  check_side_trips(plan_side_trips(each(-1, Int.min_value(), Int.max_value())))
+}
+
+test "a generated seed gives sound side trips" (seed: Int) {
+  check_side_trips(plan_side_trips(seed))
+}
+
+test "a seed always gives the same side trips, and another seed gives others" {
+  trips = plan_side_trips(7)
+  expect plan_side_trips(7) == trips and plan_side_trips(8) != trips
+}
+
+test "seeds keep their side trips" {
+  var record = ""
+  for seed in 1..=20 {
+    for trip in plan_side_trips(seed) {
+      record.add("{trip.landscape.view().map(landmark => landmark.name()).join(", ")}\n")
+    }
+  }
+
+  expect codec.hex(sha256.sha256(record))
+    == "fbe686eca50e40eebdb6e983e1458cd4e682c0eebd26cf32ec2f6467fe389f82"
+}
+
+// This is what makes max_attempts enough for side trips.
+test "more than a quarter of the drafts make a side trip, for every target and number of decoys" {
+  (thing, country) = (each(Thing.all), each(Country.downs, :moors))
+  var rng = random.stream(Int(thing), Int(country)), trip_count = 0
+  for _ in 0..40 {
+    if tricky_side_trip(edit rng, thing, country, 1) is not none { trip_count += 1 }
+    if trip_count > 10 { break }
+  }
+
+  expect trip_count > 10
 }
