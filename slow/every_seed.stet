@@ -8,8 +8,9 @@ import /src/speech { Phrase }
 
 fn can_be_flown(seed: Int) -> Bool {
   legs = route.plan(seed)
-  var journey = Journey.new(legs)
+  var journey = Journey.new(legs, route.plan_side_trips(seed))
   for leg in legs {
+    journey.fly_on()
     _ = journey.say(Phrase { words: leg.safe_words }) catch _ { return false }
   }
 

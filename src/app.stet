@@ -2,7 +2,7 @@
 // Times, such as `now`, are counted from the start of the program.
 import extra/tui { Key }
 import ./draft { Draft, UnknownWord, is_after_backspace, is_after_char, is_well_spelled, spells }
-import ./journey { Journey, Refusal, Turn, is_after_turn }
+import ./journey { Journey, Refusal, Turn, is_after_flying_on, is_after_turn, is_setting_out }
 import ./route
 
 pub const flight_beats = 18
@@ -56,21 +56,21 @@ spec fn suits(stage: Stage, journey: Journey) -> Bool {
 pub fn App.new(seed: Int) -> App {
   claim result.seed == seed and is_at_start(result)
 
-  App { seed, journey: Journey.new(route.plan(seed)) }
+  App { seed, journey: Journey.new(route.plan(seed), route.plan_side_trips(seed)) }
 }
 
 // Whether he's setting out, with all of his grip, on the whole route of the app's seed.
 spec fn is_at_start(app: App) -> Bool {
   identical(app.journey.legs, route.plan(app.seed))
-    and app.journey.legs_done == 0
-    and app.journey.grip == 8
+    and identical(app.journey.side_trips, route.plan_side_trips(app.seed))
+    and is_setting_out(app.journey)
 }
 
 // Whether he knows every word on the line, and has the breath and the grip to say it.
 spec fn can_say(draft: Draft, journey: Journey) -> Bool {
   leg = journey.legs.get(journey.legs_done) else return false
   is_well_spelled(draft.text)
-    and 1 <= draft.text.word_list().size <= leg.breath()
+    and 1 <= draft.text.word_list().size <= journey.place.breath(leg)
     and (draft.clear is none or journey.grip > 1)
 }
 
@@ -87,6 +87,7 @@ pub fn App.press(edit self, key: Key, now: Duration) {
   spec before = old self
   spec is_typing = before.cover is none and before.stage is :typing
   spec speaks = key is :enter and is_typing and can_say(before.draft, before.journey)
+  spec flies_on = key is :tab and is_typing and before.journey.place is :side_trip(_)
   spec restarts = key is :enter and before.cover is none and before.stage is :ending
   spec is_too_soon = before.stage is :verdict(_, some(arrived_at)) and now - arrived_at < 500ms
 
@@ -101,14 +102,23 @@ pub fn App.press(edit self, key: Key, now: Duration) {
       and grip_before == before.journey.grip
   }
 
+  // Tab passes up a side trip, and the next leg starts with an empty line.
+  claim if flies_on {
+    is_after_flying_on(before.journey, @journey)
+      and @stage is :typing
+      and @draft.text.is_empty()
+      and @draft.clear is none
+      and @notice is none
+  }
+
   claim if restarts { @seed == before.seed +% 1 and is_at_start(self) }
   claim restarts or @seed == before.seed
 
-  // No other key, and no line that's refused, changes his grip, his place or the landscapes.
-  claim speaks or restarts or identical(@journey, before.journey)
+  // No other key, and no line that's refused, changes anything about the journey.
+  claim speaks or flies_on or restarts or identical(@journey, before.journey)
 
-  // Until it's said, the line changes only as it's typed.
-  claim speaks or match (is_typing, key) {
+  // Until it's said or passed up, the line changes only as it's typed.
+  claim speaks or flies_on or match (is_typing, key) {
     (true, :char(char)) => is_after_char(before.draft, char, @draft)
     (true, :backspace) => is_after_backspace(before.draft, @draft)
     (true, :left | :right) => @draft.text == before.draft.text
@@ -118,6 +128,7 @@ pub fn App.press(edit self, key: Key, now: Duration) {
   // The player is never stuck: typing the safe words gets him on, for free.
   claim if key is :enter
       and is_typing
+      and before.journey.place is :leg
       and before.draft.clear is none
       and spells(before.draft.text, before.journey.leg().safe_words) {
     @journey.legs_done == before.journey.legs_done + 1 and @journey.grip == before.journey.grip
@@ -136,7 +147,9 @@ pub fn App.press(edit self, key: Key, now: Duration) {
   }
 
   // Nothing else takes a verdict away, or changes how long its wait lasts.
-  claim if key is not :enter or before.cover is not none or is_too_soon { @stage == before.stage }
+  claim if key is not :enter or before.cover is not none or is_too_soon {
+    flies_on or @stage == before.stage
+  }
 
   // It quits just when the player says yes to the question, or presses Esc at an ending.
   claim before.has_quit
@@ -156,6 +169,7 @@ pub fn App.press(edit self, key: Key, now: Duration) {
 
 fn App.play(edit self, key: Key, now: Duration) {
   match @stage {
+    :typing if key is :tab and @journey.place is :side_trip(_) => @fly_on()
     :typing => @edit_draft(key)
     :flight(turn, _) => if key is :enter { @begin(:verdict(turn, none)) }
     :verdict(_, some(arrived_at)) if now - arrived_at < verdict_wait => {}
@@ -179,6 +193,14 @@ fn App.begin(edit self, take stage: Stage) {
 
   @stage = stage
   @beat = 0
+}
+
+fn App.fly_on(edit self) {
+  proved require @stage is :typing
+
+  @journey.fly_on()
+  @draft = Draft.new()
+  @notice = none
 }
 
 fn App.edit_draft(edit self, key: Key) {

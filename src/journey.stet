@@ -1,5 +1,8 @@
 // One game: how far the turtle has come, and how well he's holding on.
+import ./landscape { Landscape }
 import ./leg { Leg }
+import ./route
+import ./side_trip { SideTrip }
 import ./speech { Phrase }
 
 pub const full_grip = 8
@@ -8,24 +11,56 @@ pub const wrong_turn_cost = 2
 
 pub type Journey {
   pub readonly legs: List<Leg>,
+  pub readonly side_trips: List<SideTrip>,
   pub readonly legs_done: Size = 0,
+  pub readonly place: Place = :leg,
   pub readonly grip: Size = full_grip,
+  pub readonly berries: Size = 0,
 }
+  claim @legs.size == 12 and @side_trips.size == 7
   claim @legs_done <= @legs.size and @grip <= full_grip
   // He can't both arrive and fall.
   claim @legs_done < @legs.size or @grip > 0
+  claim if @place is :side_trip(trip) { side_trip_after(@legs_done, @side_trips) == trip }
+
+// He's on the next leg, or at a stop on the way to it. If he has fallen, it's where he fell.
+pub type Place = leg | side_trip(SideTrip)
 
 pub type Status = flying | home | fallen
 
 pub type Refusal = silent | out_of_breath | last_grip
 
-// What came of one direction. `destination` is a position in the leg's view.
-pub data Turn { leg_index: Size, phrase: Phrase, destination: Size, is_right: Bool }
+// What came of one direction.
+pub data Turn {
+  // Where he said it.
+  leg_index: Size,
+  place: Place,
+  phrase: Phrase,
+  // A position in the landscape's view.
+  destination: Size,
+  is_right: Bool,
+  // Whether it brought him to a side trip that he's too weak for.
+  misses_side_trip: Bool = false,
+}
 
-pub fn Journey.new(take legs: List<Leg>) -> Journey {
-  claim identical(result.legs, legs) and result.legs_done == 0 and result.grip == 8
+pub fn Journey.new(take legs: List<Leg>, take side_trips: List<SideTrip>) -> Journey {
+  require legs.size == route.leg_count, side_trips.size == route.legs_before_side_trips.size
+  claim identical(result.legs, legs) and identical(result.side_trips, side_trips)
+  claim is_setting_out(result)
 
-  Journey { legs }
+  Journey { legs, side_trips }
+}
+
+pub spec fn is_setting_out(journey: Journey) -> Bool {
+  journey.legs_done == 0 and journey.place is :leg and journey.grip == 8 and journey.berries == 0
+}
+
+spec fn has_same_route(before: Journey, after: Journey) -> Bool {
+  identical(after.legs, before.legs) and identical(after.side_trips, before.side_trips)
+}
+
+spec fn side_trip_after(legs_done: Int, side_trips: [SideTrip]) -> SideTrip? {
+  side_trips.get(try [2, 4, 5, 7, 8, 10, 11].find(legs_done))
 }
 
 pub fn Journey.status(self) -> Status {
@@ -40,13 +75,26 @@ pub fn Journey.leg(self) -> read Leg {
   @legs[@legs_done]
 }
 
+pub fn Place.landscape(self, leg: Leg) -> read Landscape {
+  if self is :side_trip(trip) { trip.landscape } else { leg.landscape }
+}
+
+// How many words he has the breath for.
+pub fn Place.breath(self, leg: Leg) -> Size {
+  claim result == if self is :side_trip(_) { 1 } else { leg.safe_words.size }
+
+  if self is :side_trip(_) { side_trip.breath } else { leg.breath() }
+}
+
+fn can_open_mouth(grip: Size) -> Bool { grip > clear_sound_cost }
+
 // Why he won't say this, if he won't.
 pub fn Journey.refusal(self, phrase: Phrase) -> Refusal? {
   require @status() is :flying
 
   if phrase.words.is_empty() { return :silent }
-  if phrase.words.size > @leg().breath() { return :out_of_breath }
-  if phrase.clear is not none and @grip <= clear_sound_cost { return :last_grip }
+  if phrase.words.size > @place.breath(@leg()) { return :out_of_breath }
+  if phrase.clear is not none and not can_open_mouth(@grip) { return :last_grip }
   none
 }
 
@@ -60,26 +108,51 @@ pub spec fn is_after_turn(before: Journey, turn: Turn, after: Journey) -> Bool {
     (true, false) => min(3, before.grip)
   }
 
+  landscape = if before.place is :side_trip(trip) { trip.landscape } else { leg.landscape }
+  finishes_leg = turn.is_right and before.place is :leg
+  wins_berry = turn.is_right and before.place is :side_trip(_)
+  is_trip_due = finishes_leg and side_trip_after(after.legs_done, after.side_trips) is not none
+
   turn.leg_index == before.legs_done
-    and turn.destination == leg.landscape.destination(turn.phrase)
-    and turn.is_right == (turn.destination == leg.landscape.target_position())
-    and identical(after.legs, before.legs)
+    and turn.place == before.place
+    and turn.destination == landscape.destination(turn.phrase)
+    and turn.is_right == (turn.destination == landscape.target_position())
+    and turn.misses_side_trip == (is_trip_due and after.grip == 1)
+    and has_same_route(before, after)
     and after.grip == before.grip - cost
-    and after.legs_done == before.legs_done + if turn.is_right { 1 } else { 0 }
+    and after.legs_done == before.legs_done + (if finishes_leg { 1 } else { 0 })
+    and after.berries == before.berries + (if wins_berry { 1 } else { 0 })
+    and if finishes_leg {
+      is_at_end_of_leg(after)
+    } else if after.grip == 0 {
+      after.place == before.place
+    } else {
+      after.place is :leg
+    }
 }
 
-// After a wrong turn, the geese circle back to the same landscape.
+// Whether he's where the leg that he has just finished should leave him.
+spec fn is_at_end_of_leg(journey: Journey) -> Bool {
+  if side_trip_after(journey.legs_done, journey.side_trips) is some(trip) and journey.grip > 1 {
+    journey.place == :side_trip(trip)
+  } else {
+    journey.place is :leg
+  }
+}
+
+// After a wrong turn on a leg, the geese circle back to it. A side trip only gets one try.
 pub fn Journey.say(edit self, phrase: Phrase) -> Turn {
   require @status() is :flying
   spec leg = (old self).leg()
+  spec place = old @place
   spec is_mouth_open = phrase.clear is not none
 
   claim fails
     == (phrase.words.is_empty()
-      or phrase.words.size > leg.breath()
+      or phrase.words.size > place.breath(leg)
       or (is_mouth_open and old @grip == 1))
   claim if fails { identical(self, old self) }
-  claim identical(@legs, old @legs)
+  claim has_same_route(old self, self)
   claim if succeeds {
     result.phrase == phrase and is_after_turn(old self, result, self)
   }
@@ -91,16 +164,47 @@ pub fn Journey.say(edit self, phrase: Phrase) -> Turn {
   claim if succeeds and result.is_right { @status() is not :fallen }
 
   // He's never stuck. However weak his grip, the safe words get him on, and cost nothing.
-  claim if phrase.words == leg.safe_words and not is_mouth_open {
+  claim if place is :leg and phrase.words == leg.safe_words and not is_mouth_open {
     succeeds and @legs_done == old @legs_done + 1 and @grip == old @grip
   }
 
   if @refusal(phrase) is some(refusal) { fail refusal }
-  destination = @leg().landscape.destination(phrase)
-  is_right = destination == @leg().landscape.target_position()
-  turn = Turn { leg_index: @legs_done, phrase, destination, is_right }
+  landscape = @place.landscape(@leg())
+  destination = landscape.destination(phrase)
+  is_right = destination == landscape.target_position()
+  var turn = Turn { leg_index: @legs_done, place: @place, phrase, destination, is_right }
 
   if phrase.clear is not none { @grip -= clear_sound_cost }
-  if is_right { @legs_done += 1 } else { @grip -= min(wrong_turn_cost, @grip) }
+  if not is_right {
+    @grip -= min(wrong_turn_cost, @grip)
+    if @grip > 0 { @place = :leg }
+  } else if @place is :side_trip(_) {
+    @berries += 1
+    @place = :leg
+  } else {
+    @legs_done += 1
+    if route.legs_before_side_trips.find(@legs_done) is some(index) {
+      turn.misses_side_trip = not can_open_mouth(@grip)
+      if not turn.misses_side_trip { @place = :side_trip(@side_trips[index]) }
+    }
+  }
+
   turn
+}
+
+// Nothing changes but his place, so flying on is free and can't skip a leg.
+pub spec fn is_after_flying_on(before: Journey, after: Journey) -> Bool {
+  after.place is :leg
+    and has_same_route(before, after)
+    and after.legs_done == before.legs_done
+    and after.grip == before.grip
+    and after.berries == before.berries
+}
+
+// Leaves any stop that he's at, for the next leg.
+pub fn Journey.fly_on(edit self) {
+  require @status() is :flying
+  claim is_after_flying_on(old self, self)
+
+  @place = :leg
 }

@@ -1,15 +1,19 @@
-import ./route
 import ./speech { Spot }
 
 const boat = Phrase { words: [:boat] }
+const ship = Phrase { words: [:ship] }
 const clear_boat = Phrase { words: [:boat], clear: Spot { word: 0, sound: 0 } }
 
 // The same boat and goat, over and over.
-fn boats(count: Size) -> Journey { Journey.new(List.filled(count, route.plan(1)[0])) }
+fn boats() -> Journey {
+  Journey.new(List.filled(12, route.plan(1)[0]), route.plan_side_trips(1))
+}
 
 test "the safe words get him home with all of his grip" {
-  var journey = Journey.new(route.plan(each(0..5)))
+  seed = each(0..5)
+  var journey = Journey.new(route.plan(seed), route.plan_side_trips(seed))
   for _ in 0..12 {
+    journey.fly_on()
     expect journey.say(Phrase { words: journey.leg().safe_words }).is_right
   }
 
@@ -17,7 +21,7 @@ test "the safe words get him home with all of his grip" {
 }
 
 test "the same wrong words give the same wrong turn, until he falls" {
-  var journey = boats(2)
+  var journey = boats()
   for grip in [6, 4, 2, 0] {
     turn = journey.say(boat)
     expect journey.leg().landscape.view()[turn.destination].thing == :goat and not turn.is_right
@@ -28,9 +32,10 @@ test "the same wrong words give the same wrong turn, until he falls" {
 }
 
 test "a clear sound costs grip, and he won't spend the last of it" {
-  var journey = boats(9)
+  var journey = boats()
   for grip in reverse 1..8 {
     expect journey.say(clear_boat).is_right and journey.grip == grip
+    journey.fly_on()
   }
 
   expect journey.say(clear_boat) fails :last_grip
@@ -39,14 +44,44 @@ test "a clear sound costs grip, and he won't spend the last of it" {
 }
 
 test "a clear sound that doesn't help is still paid for" {
-  var journey = boats(1)
+  var journey = boats()
   expect not journey.say(Phrase { words: [:boat], clear: Spot { word: 0, sound: 1 } }).is_right
   expect journey.grip == 5
 }
 
 test "too few or too many words are refused, for free" {
-  var journey = boats(1)
+  var journey = boats()
   expect journey.say(Phrase { words: [] }) fails :silent
   expect journey.say(Phrase { words: [:red, :ship] }) fails :out_of_breath
   expect journey.grip == 8 and journey.legs_done == 0
+}
+
+test "the side trips come in order, after legs 2, 4, 5, 7, 8, 10 and 11, and each gives a berry" {
+  var journey = boats(), legs_before = List<Size>()
+  while journey.status() is :flying {
+    _ = journey.say(ship)
+    if journey.place is :side_trip(trip) {
+      expect trip == journey.side_trips[legs_before.size]
+      expect journey.say(trip.answer).is_right and journey.place is :leg
+      legs_before.push(journey.legs_done)
+    }
+
+    expect journey.berries == legs_before.size and journey.grip == 8 - legs_before.size
+  }
+
+  expect legs_before == [2, 4, 5, 7, 8, 10, 11] and journey.status() == :home
+}
+
+test "with 1 grip he misses every side trip" {
+  var journey = boats(), missed_after = List<Size>()
+  for phrase in [boat, boat, Phrase { words: [:boat], clear: Spot { word: 0, sound: 1 } }] {
+    _ = journey.say(phrase)
+  }
+
+  for _ in 0..12 {
+    if journey.say(ship).misses_side_trip { missed_after.push(journey.legs_done) }
+    expect journey.place is :leg and journey.grip == 1
+  }
+
+  expect missed_after == [2, 4, 5, 7, 8, 10, 11] and journey.status() == :home
 }

@@ -1,7 +1,7 @@
 // The sentences that tell the player what has happened.
 import ./app { Notice }
 import ./geese
-import ./journey { Journey, Turn, clear_sound_cost, full_grip, wrong_turn_cost }
+import ./journey { Journey, Place, Turn, clear_sound_cost, full_grip, wrong_turn_cost }
 import ./leg { Leg }
 import ./word { Word }
 
@@ -28,8 +28,9 @@ pub const quit_question = "Give up this journey? Press y to quit, or any other k
 
 fn quoted(words: [Word]) -> Text { "“{words.map(word => word.name).join(" ")}”" }
 
-pub fn task(leg: Leg) -> Text {
-  "Send the geese to the {leg.landscape.target.name()}, in {leg.breath().with_noun("word", "words")}"
+pub fn task(leg: Leg, place: Place) -> Text {
+  target = place.landscape(leg).target
+  "Send the geese to the {target.name()}, in {place.breath(leg).with_noun("word", "words")}"
 }
 
 pub const open_mouth_warning =
@@ -46,7 +47,8 @@ pub fn complaint(notice: Notice) -> Text {
 
 pub fn verdict(leg: Leg, turn: Turn, grip_left: Size) -> Passage {
   mumble = turn.phrase.mumble()
-  chosen = leg.landscape.view()[turn.destination]
+  landscape = turn.place.landscape(leg)
+  chosen = landscape.view()[turn.destination]
   understood = mumble.words.map(heard => geese.closest_word(heard, chosen))
   var lines: List<Text> = [
     "He meant {quoted(turn.phrase.words)}, and out came “{mumble.spelling()}”.",
@@ -59,7 +61,7 @@ pub fn verdict(leg: Leg, turn: Turn, grip_left: Size) -> Passage {
   }
 
   if not turn.is_right {
-    is_tie = geese.mismatch(mumble, chosen) == geese.mismatch(mumble, leg.landscape.target)
+    is_tie = geese.mismatch(mumble, chosen) == geese.mismatch(mumble, landscape.target)
     reason = if is_tie { "It fit as well, and was nearer." } else { "It was the better fit." }
     cost = if grip_left == 0 { "the last of his" } else { "{wrong_turn_cost}" }
     lines.push("{reason} The swerve back costs {cost} grip.")

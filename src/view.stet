@@ -87,14 +87,20 @@ fn draw_game(edit page: Frame, app: App) {
     :typing | :ending => min(app.journey.legs_done, app.journey.legs.size - 1)
   }
 
+  place = match app.stage {
+    :flight(turn, _) | :verdict(turn, _) => turn.place
+    :typing | :ending => app.journey.place
+  }
+
   leg = app.journey.legs[leg_index]
+  landscape = place.landscape(leg)
   var picture = Frame.new((width, scene.height))
-  if app.stage is not :ending { scene.draw_landscape(edit picture, leg.landscape) }
+  if app.stage is not :ending { scene.draw_landscape(edit picture, landscape) }
 
   match app.stage {
     :typing => {
       sky.draw_flyers(edit picture, width / 2, app.beat)
-      draw_rule(edit page, panel_row, story.task(leg), accent)
+      draw_rule(edit page, panel_row, story.task(leg, place), accent)
       draw_draft(edit page, app)
       draw_keys(edit page, "Enter say it   ←→ pick one clear sound")
     }
@@ -102,7 +108,7 @@ fn draw_game(edit page: Frame, app: App) {
       sky.draw_flight(
         edit picture,
         turn.phrase,
-        scene.column_of(leg.landscape, turn.destination),
+        scene.column_of(landscape, turn.destination),
         app.beat,
       )
       draw_rule(edit page, panel_row, "The geese are listening", plain)
@@ -110,13 +116,8 @@ fn draw_game(edit page: Frame, app: App) {
     }
     :verdict(turn, _) => {
       face = if turn.is_right { "(^=^)" } else { "(O=O)" }
-      sky.draw_flyers(
-        edit picture,
-        scene.column_of(leg.landscape, turn.destination),
-        app.beat,
-        face,
-      )
-      scene.draw_mismatches(edit picture, leg.landscape, turn.phrase.mumble())
+      sky.draw_flyers(edit picture, scene.column_of(landscape, turn.destination), app.beat, face)
+      scene.draw_mismatches(edit picture, landscape, turn.phrase.mumble())
       draw_passage(edit page, story.verdict(leg, turn, app.journey.grip), turn.is_right)
       draw_keys(edit page, "Enter go on")
     }

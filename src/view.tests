@@ -8,9 +8,13 @@ const left = "\x1b[D"
 
 type Player { app: App, session: ui.Session }
 
+// Most tests play one of these, so they're laid out just once.
+const common_apps: List<App> = [App.new(1), App.new(5)]
+
 // Starts just past the rules.
 fn Player.new(seed: Int = 1) -> Player {
-  var player = Player { app: App.new(seed), session: ui.Session.new((80, 24)) }
+  app: App = common_apps.first_where(common => common.seed == seed) else App.new(seed)
+  var player = Player { app, session: ui.Session.new((80, 24)) }
   _ = player.press("\r")
   player
 }
@@ -26,8 +30,9 @@ fn Player.safe_words(self) -> Text {
   @app.journey.leg().safe_words.map(word => word.name).join(" ")
 }
 
+// Passes up the side trips on the way.
 fn Player.fly_to_leg(edit self, number: Size) {
-  while @app.journey.legs_done + 1 < number { _ = @press("{@safe_words()}\r\r\r") }
+  while @app.journey.legs_done + 1 < number { _ = @press("{@safe_words()}\r\r\r\t") }
 }
 
 // Lets time pass, with each timer firing when it's due, and returns the text on the screen.
@@ -210,7 +215,7 @@ test "a mistake in typing is explained, and costs nothing" {
 
 test "a perfect journey ends at home, and another can begin" {
   var player = Player.new()
-  for _ in 0..12 { _ = player.press("{player.safe_words()}\r\r\r") }
+  for _ in 0..12 { _ = player.press("{player.safe_words()}\r\r\r\t") }
   expect player.press("").contains("Great Mumbler")
   screen = player.press("\r")
   expect screen.contains("Leg 1 of 12") and screen.contains("seed 2")
@@ -237,7 +242,7 @@ test "a wrong turn that drops him costs the last of his grip" {
 test "the costs in a verdict add up to the grip that he lost, at any grip" {
   grip = each(1..=8)
   var start = Player.new()
-  while start.app.journey.grip > grip { _ = start.press("{start.safe_words()}{right}\r\r\r") }
+  while start.app.journey.grip > grip { _ = start.press("{start.safe_words()}{right}\r\r\r\t") }
 
   // Of the landmarks' plain names, the target's ties with a decoy, and a decoy's may fit better.
   names = start.app.journey.leg().landscape.view().map(landmark => "{landmark.thing.name}")
@@ -302,7 +307,7 @@ test "what the screen says of a picked sound is what Enter then does, at any gri
   var player = Player.new()
 
   // Saying the safe words with a clear sound costs 1 grip.
-  while player.app.journey.grip > grip { _ = player.press("{player.safe_words()}{right}\r\r\r") }
+  while player.app.journey.grip > grip { _ = player.press("{player.safe_words()}{right}\r\r\r\t") }
   line = player.safe_words() + each("", " ", " red", " gaot")
   promise = player.press(line + each("", right, left))
   _ = player.press("\r")
@@ -374,10 +379,8 @@ test "other keys, chords and pastes neither change the line nor say it" {
 
 type Move = safe_words | other_word(u8) | keys(u8) | wait
 
-test "whatever is pressed, only saying something changes his grip or his place" (
-  moves: [Move; 40],
-) {
-  keys = ["\r", "\r\r\r", right, left, "\x7f", " ", "?", "\x1b", "é", "z".repeat(90)]
+test "whatever is pressed, only words and Tab change his grip or his place" (moves: [Move; 40]) {
+  keys = ["\r", "\t", "\r\r\r", right, left, "\x7f", " ", "?", "\x1b", "é", "z".repeat(90)]
   var player = Player.new()
   for move in moves {
     before = copy player.app.journey
@@ -395,6 +398,39 @@ test "whatever is pressed, only saying something changes his grip or his place" 
     if not pressed.contains("\r") {
       expect player.app.journey.grip == before.grip
       expect player.app.journey.legs_done == before.legs_done
+      expect player.app.journey.place == before.place or pressed == "\t"
     }
   }
+}
+
+// Seed 5's first side trip, after these keys on leg 1.
+fn at_first_side_trip(keys: Str = "") -> Player {
+  var player = Player.new(5)
+  _ = player.press("{keys}ship\r\r\rbrook\r\r\r")
+  player
+}
+
+test "a refused line doesn't use up the try, and Tab passes up a side trip but not a leg" {
+  var player = at_first_side_trip()
+  for (keys, complaint) in [
+    ("\r", "Type a word first"),
+    ("cold duck\r", "hasn't the breath"),
+    ("\x7f".repeat(9) + "dukc\r", "doesn't know “dukc”"),
+  ] {
+    screen = player.press(keys)
+    expect screen.contains(complaint) and screen.contains("to the cold white duck, in 1 word")
+  }
+
+  for _ in 0..2 {
+    screen = player.press("\t")
+    expect screen.contains("Leg 3 of 12") and screen.contains("» bull «")
+    expect screen.contains("Grip 8") and player.app.journey.berries == 0
+    expect not screen.contains("dukc") and player.app.draft.text == ""
+  }
+}
+
+test "Tab doesn't pass up a side trip that isn't on the screen" {
+  var player = Player.new(5)
+  _ = player.press("ship\r\r\rbrook\r\t\r\t\r?\t\x1b")
+  expect player.press("\t").contains("Send the geese to the cold white duck")
 }
