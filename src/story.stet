@@ -3,6 +3,7 @@ import ./app { Notice }
 import ./geese
 import ./journey { Journey, Place, Turn, clear_sound_cost, full_grip, wrong_turn_cost }
 import ./leg { Leg }
+import ./side_trip { SideTrip }
 import ./word { Word }
 
 // A heading, and up to four lines that each fit the screen.
@@ -56,8 +57,13 @@ pub fn verdict(leg: Leg, turn: Turn, grip_left: Size) -> Passage {
   ]
 
   if turn.phrase.clear is not none {
-    advice = if turn.is_right { " {quoted(leg.safe_words)} would have been free." } else { "" }
-    lines.push("Opening his mouth cost {clear_sound_cost} grip.{advice}")
+    cost = "Opening his mouth cost {clear_sound_cost} grip."
+    if turn.place is :side_trip(_) {
+      lines[0].add(" {cost}")  // This leaves a row for the berry.
+    } else {
+      advice = if turn.is_right { " {quoted(leg.safe_words)} would have been free." } else { "" }
+      lines.push(cost + advice)
+    }
   }
 
   if not turn.is_right {
@@ -67,18 +73,45 @@ pub fn verdict(leg: Leg, turn: Turn, grip_left: Size) -> Passage {
     lines.push("{reason} The swerve back costs {cost} grip.")
   }
 
+  if turn.place is :side_trip(trip) {
+    lines.push(if turn.is_right { "He wins a berry!" } else { hint(trip) })
+  }
+
+  if turn.misses_side_trip {
+    lines.push("He's too weak for the side trip, so the geese fly on.")
+  }
+
   Passage { heading: if turn.is_right { "Honk! Right on course" } else { "Wrong turn!" }, lines }
+}
+
+fn hint(trip: SideTrip) -> Text {
+  spot = trip.answer.clear else panic("a side trip's answer has a clear sound")
+  sound = sound_name(trip.answer.words[spot.word], spot.sound)
+  "{quoted(trip.answer.words)} with its {sound} clear would have won the berry."
+}
+
+// A few words, such as tent, have the same sound twice.
+fn sound_name(word: Word, position: Size) -> Text {
+  sound = word.sounds[position]
+  if word.sounds[..position].has(sound) { return "second “{sound.name}”" }
+  if word.sounds[position + 1..].has(sound) { return "first “{sound.name}”" }
+  "“{sound.name}”"
 }
 
 pub fn ending(journey: Journey) -> Passage {
   if journey.status() is :fallen {
-    leg = journey.leg()
+    advice = if journey.place is :side_trip(trip) {
+      hint(trip)
+    } else {
+      "{quoted(journey.leg().safe_words)} would have done it, as he now says very clearly."
+    }
+
     return Passage {
       heading: "He let go",
       lines: [
         "Down he tumbles, into a haystack. It will be a long walk.",
         "He flew {journey.legs_done} of {journey.legs.size} legs.",
-        "{quoted(leg.safe_words)} would have done it, as he now says very clearly.",
+        advice,
       ],
     }
   }

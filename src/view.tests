@@ -160,10 +160,10 @@ test "a clear sound gets through, at a price" {
 fn Player.fit_shown(edit self, thing: Thing) -> Text {
   rows = @press("")
   :verdict(turn, _) = @app.stage else panic("there's no verdict")
-  leg = @app.journey.legs[turn.leg_index]
+  landscape = turn.place.landscape(@app.journey.legs[turn.leg_index])
   position =
-    leg.landscape.view().find_where(landmark => landmark.thing == thing) else panic("not in view")
-  middle = scene.column_of(leg.landscape, position)
+    landscape.view().find_where(landmark => landmark.thing == thing) else panic("not in view")
+  middle = scene.column_of(landscape, position)
   caption = rows.lines()[panel_row - 1].pad_end(width)[middle - 8..middle + 8]
   caption.trim().trim_prefix("{position + 1} mi, ")
 }
@@ -433,4 +433,55 @@ test "Tab doesn't pass up a side trip that isn't on the screen" {
   var player = Player.new(5)
   _ = player.press("ship\r\r\rbrook\r\t\r\t\r?\t\x1b")
   expect player.press("\t").contains("Send the geese to the cold white duck")
+}
+
+const duck_hint = "“duck” with its “u” clear would have won the berry."
+
+test "a side trip's verdict says that he won a berry, and offers no free word" {
+  var player = at_first_side_trip()
+  screen = player.press("duck{each(left, right + right)}\r\r")
+  expect screen.contains("He wins a berry!") and screen.contains("Opening his mouth cost 1 grip.")
+  expect not screen.contains("free") and not screen.contains("would have")
+}
+
+test "a wrong turn ends a side trip, with its costs, its reason and what would have worked" {
+  (arrow, mumble, grip) = each((right, "Dug", 5), ("", "gug", 6))
+  var player = at_first_side_trip()
+  screen = player.press("duck{arrow}\r\r")
+  expect screen.contains("out came “{mumble}”") and screen.contains("flew to the bright gold dog")
+  expect screen.contains("Opening his mouth cost 1 grip.") == (arrow == right)
+  expect screen.contains("It fit as well, and was nearer. The swerve back costs 2 grip.")
+  expect screen.contains(duck_hint)
+  expect player.fit_shown(:dog) == "fits" and player.fit_shown(:duck) == "fits"
+  expect player.fit_shown(:hill) == if arrow == right { "2 off" } else { "1 off" }
+
+  next = player.press("\r")
+  expect next.contains("Leg 3 of 12") and next.contains("Grip {grip}")
+  expect player.app.journey.berries == 0
+  later = player.press("steer\r\r\r")
+  expect later.contains("Leg 4 of 12") and later.contains("Send the geese")
+}
+
+test "with 2 grip he can still win a berry" {
+  var player = at_first_side_trip("boat\r\r\r".repeat(3))
+  screen = player.press("duck{left}\r\r")
+  expect screen.contains("Grip 1") and player.app.journey.berries == 1
+  expect not screen.contains("too weak")
+}
+
+test "a side trip can drop him, and the ending says what would have worked" {
+  var player = at_first_side_trip("boat\r\r\r".repeat(3))
+  verdict = player.press("duck{each("", right)}\r\r")
+  expect verdict.contains("the last of his grip") and verdict.contains(duck_hint)
+  ending = player.press("\r")
+  expect ending.contains("He flew 2 of 12 legs.") and ending.contains(duck_hint)
+}
+
+test "with 1 grip he's too weak for a side trip, and only the verdict before it says so" {
+  var player = Player.new(5)
+  verdict = player.press("boat\r\r\r".repeat(3) + "ship\r\r\rbrook{right}\r\r")
+  expect verdict.contains("Grip 1") and verdict.contains("too weak for the side trip")
+  expect verdict.contains("would have been free")
+  expect player.press("\r").contains("» bull «")
+  expect not player.press(each("steer", "bull") + "\r\r").contains("too weak")
 }
