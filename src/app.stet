@@ -11,11 +11,11 @@ pub const flight_beats = 18
 // beats, since those stop while the game is suspended or the window is too small.
 const verdict_wait = 500ms
 
-// A flight keeps the grip that he had before it, so that the screen needn't spoil the verdict.
+// A flight keeps what he had before it, so that the screen needn't spoil the verdict.
 // A verdict keeps the time that its flight ended by itself, or none if that was skipped.
 pub type Stage =
   | typing
-  | flight(Turn, grip_before: Size)
+  | flight(Turn, grip_before: Size, berries_before: Size)
   | verdict(Turn, arrived_at: Duration?)
   | ending
 
@@ -49,7 +49,7 @@ spec fn suits(stage: Stage, journey: Journey) -> Bool {
   match stage {
     :typing => journey.status() is :flying
     :ending => journey.status() is not :flying
-    :flight(_, _) | :verdict(_, _) => true
+    :flight(_, _, _) | :verdict(_, _) => true
   }
 }
 
@@ -95,11 +95,12 @@ pub fn App.press(edit self, key: Key, now: Duration) {
 
   // Enter says just the words on the line, once, with just the sound that was picked made clear.
   claim if speaks {
-    @stage is :flight(turn, grip_before)
+    @stage is :flight(turn, grip_before, berries_before)
       and spells(before.draft.text, turn.phrase.words)
       and turn.phrase.clear == before.draft.clear
       and is_after_turn(before.journey, turn, @journey)
       and grip_before == before.journey.grip
+      and berries_before == before.journey.berries
   }
 
   // Tab passes up a side trip, and the next leg starts with an empty line.
@@ -140,7 +141,7 @@ pub fn App.press(edit self, key: Key, now: Duration) {
   claim if key is :enter and before.cover is none {
     @cover is none and match before.stage {
       :typing => speaks or @stage is :typing
-      :flight(turn, _) => @stage == :verdict(turn, none)
+      :flight(turn, _, _) => @stage == :verdict(turn, none)
       :verdict(_, _) => is_too_soon or @stage is :typing | :ending
       :ending => @stage is :typing
     }
@@ -171,7 +172,7 @@ fn App.play(edit self, key: Key, now: Duration) {
   match @stage {
     :typing if key is :tab and @journey.place is :side_trip(_) => @fly_on()
     :typing => @edit_draft(key)
-    :flight(turn, _) => if key is :enter { @begin(:verdict(turn, none)) }
+    :flight(turn, _, _) => if key is :enter { @begin(:verdict(turn, none)) }
     :verdict(_, some(arrived_at)) if now - arrived_at < verdict_wait => {}
     :verdict(_, _) => if key is :enter {
       @begin(if @journey.status() is :flying { :typing } else { :ending })
@@ -182,10 +183,11 @@ fn App.play(edit self, key: Key, now: Duration) {
 
 pub fn App.tick(edit self, now: Duration) {
   // Time only ever ends a flight, and the verdict's wait starts at that moment.
-  claim @stage == old @stage or ((old @stage) is :flight(turn, _) and @stage == :verdict(turn, now))
+  claim @stage == old @stage
+    or ((old @stage) is :flight(turn, _, _) and @stage == :verdict(turn, now))
 
   @beat += 1
-  if @stage is :flight(turn, _) and @beat > flight_beats { @begin(:verdict(turn, now)) }
+  if @stage is :flight(turn, _, _) and @beat > flight_beats { @begin(:verdict(turn, now)) }
 }
 
 fn App.begin(edit self, take stage: Stage) {
@@ -225,6 +227,7 @@ fn App.speak(edit self) {
   proved require @stage is :typing
 
   grip_before = @journey.grip
+  berries_before = @journey.berries
   turn = @journey.say(@draft.phrase()) catch e {
     @notice = match e {
       UnknownWord(word) => Notice.unknown_word(word.spelling)
@@ -235,6 +238,6 @@ fn App.speak(edit self) {
   }
 
   @draft = Draft.new()
-  @stage = :flight(turn, grip_before)
+  @stage = :flight(turn, grip_before, berries_before)
   @beat = 0
 }

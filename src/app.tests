@@ -22,14 +22,14 @@ test "a refused direction can be mended, and what's said is the mended line" {
   expect app.notice == :unknown_word("shop") and app.draft.text == "shop"
   app.type_in("##ip>>\r")
   expect app.notice is none
-  expect app.stage is :flight(turn, 8)
+  expect app.stage is :flight(turn, 8, 0)
     and turn.phrase.words == [:ship]
     and turn.phrase.mumble().spelling() == "shIg"
 }
 
 test "what's typed in a flight, at a verdict or over the rules isn't said" {
   app = after("boat\rred\rred\r?xship\r")
-  expect app.stage is :flight(turn, 6) and turn.phrase.words == [:ship]
+  expect app.stage is :flight(turn, 6, 0) and turn.phrase.words == [:ship]
 }
 
 test "a flight lasts as long, however long he took to type" {
@@ -37,7 +37,7 @@ test "a flight lasts as long, however long he took to type" {
   for _ in 0..100 { app.tick(0s) }
   app.press(:enter, 0s)
   for _ in 0..flight_beats { app.tick(0s) }
-  expect app.stage is :flight(_, _)
+  expect app.stage is :flight(_, _, _)
   app.tick(0s)
   expect app.stage is :verdict(_, _)
 }

@@ -17,6 +17,7 @@ const words_row = 10
 const caption_row = 13
 
 const grass = Style { color: :green, dim: true }
+pub const berry = Style { color: :magenta, bold: true }
 const goal = Style { color: :yellow, bold: true, reverse: true }
 
 // The column of the middle of a landmark. The view is turned by a different amount for each
@@ -43,6 +44,12 @@ pub fn draw_landscape(edit frame: Frame, landscape: Landscape) {
     miles = (position + 1).with_noun("mile", "miles")
     put_centered(edit frame, middle, caption_row, miles, Style { dim: true })
   }
+}
+
+// The berry takes the place of whatever is in the air above the target.
+pub fn draw_berry(edit frame: Frame, landscape: Landscape) {
+  middle = column_of(landscape, landscape.target_position())
+  put_centered(edit frame, middle, air_row, " ● berry ", berry)
 }
 
 // Shows how far the mumble was from each landmark, beside its distance.

@@ -34,6 +34,12 @@ pub fn task(leg: Leg, place: Place) -> Text {
   "Send the geese to the {target.name()}, in {place.breath(leg).with_noun("word", "words")}"
 }
 
+pub const side_trip_terms: [Str; 3] = [
+  "Side trip for a berry!",
+  "It needs a clear sound,",
+  "and he gets one try.",
+]
+
 pub const open_mouth_warning =
   "He will open his mouth for that sound, and lose {clear_sound_cost} grip."
 

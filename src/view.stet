@@ -1,8 +1,8 @@
 // Lays out the screen: the journey so far, the landscape, the turtle's words, and the keys.
 import extra/term_ui as ui
 import extra/tui { Frame, Style }
-import ./app { App }
-import ./journey { full_grip }
+import ./app { App, Stage }
+import ./journey { Place, full_grip }
 import ./route
 import ./scene { width }
 import ./sky
@@ -83,12 +83,12 @@ fn draw_rules(edit page: Frame, beat: Size) {
 
 fn draw_game(edit page: Frame, app: App) {
   leg_index = match app.stage {
-    :flight(turn, _) | :verdict(turn, _) => turn.leg_index
+    :flight(turn, _, _) | :verdict(turn, _) => turn.leg_index
     :typing | :ending => min(app.journey.legs_done, app.journey.legs.size - 1)
   }
 
   place = match app.stage {
-    :flight(turn, _) | :verdict(turn, _) => turn.place
+    :flight(turn, _, _) | :verdict(turn, _) => turn.place
     :typing | :ending => app.journey.place
   }
 
@@ -96,15 +96,24 @@ fn draw_game(edit page: Frame, app: App) {
   landscape = place.landscape(leg)
   var picture = Frame.new((width, scene.height))
   if app.stage is not :ending { scene.draw_landscape(edit picture, landscape) }
+  if place is :side_trip(_) and is_berry_in_sight(app.stage) {
+    scene.draw_berry(edit picture, landscape)
+  }
 
   match app.stage {
     :typing => {
       sky.draw_flyers(edit picture, width / 2, app.beat)
       draw_rule(edit page, panel_row, story.task(leg, place), accent)
       draw_draft(edit page, app)
-      draw_keys(edit page, "Enter say it   ←→ pick one clear sound")
+      keys = "Enter say it   ←→ pick one clear sound"
+      if place is :side_trip(_) {
+        for row, line in story.side_trip_terms { picture.put(1, 1 + row, line, accent) }
+        draw_keys(edit page, "{keys}   Tab pass it up")
+      } else {
+        draw_keys(edit page, keys)
+      }
     }
-    :flight(turn, _) => {
+    :flight(turn, _, _) => {
       sky.draw_flight(
         edit picture,
         turn.phrase,
@@ -130,20 +139,38 @@ fn draw_game(edit page: Frame, app: App) {
   }
 
   page.put_frame(0, scene_row, picture)
-  grip = if app.stage is :flight(_, grip_before) { grip_before } else { app.journey.grip }
-  draw_header(edit page, leg_index, grip)
+  draw_progress(edit page, leg_index, place)
+  if app.stage is :flight(_, grip_before, berries_before) {
+    draw_grip_and_berries(edit page, grip_before, berries_before)
+  } else {
+    draw_grip_and_berries(edit page, app.journey.grip, app.journey.berries)
+  }
+
   draw_chart(edit page)
   seed = " seed {app.seed} "
   page.put(width - 2 - seed.size, chart_row, seed, muted)
 }
 
-fn draw_header(edit page: Frame, leg_index: Size, grip: Size) {
-  page.put(1, 0, route.country_of(leg_index).title, Style { bold: true })
-  page.put(20, 0, "Leg {leg_index + 1} of {route.leg_count}", plain)
-  page.put(34, 0, "●".repeat(leg_index), good)
-  page.append("●", accent)
-  page.append("·".repeat(route.leg_count - leg_index - 1), muted)
+// A side trip's berry stays on its landmark until the verdict says that he has won it.
+fn is_berry_in_sight(stage: Stage) -> Bool {
+  if stage is :verdict(turn, _) { not turn.is_right } else { stage is not :ending }
+}
 
+fn draw_progress(edit page: Frame, leg_index: Size, place: Place) {
+  label: Text = match place {
+    :leg => "Leg {leg_index + 1} of {route.leg_count}"
+    :side_trip(_) => "Side trip"
+  }
+
+  page.put(1, 0, route.country_of(leg_index).title, Style { bold: true })
+  page.put(16, 0, label, plain)
+  page.put(30, 0, "●".repeat(leg_index), good)
+  if place is :leg { page.append("●", accent) } else { page.append("·", muted) }
+  page.append("·".repeat(route.leg_count - leg_index - 1), muted)
+}
+
+fn draw_grip_and_berries(edit page: Frame, grip: Size, berries: Size) {
+  page.put(45, 0, "Berries {berries}", plain)
   page.put(56, 0, "Grip {grip} ", plain)
   page.append("█▌".repeat(grip), if grip > 4 { good } else if grip > 2 { accent } else { bad })
   page.append("· ".repeat(full_grip - grip), muted)

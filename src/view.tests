@@ -50,7 +50,7 @@ fn Player.wait(edit self, time: Duration) -> Text {
 
 // Stops at the instant that the verdict comes up.
 fn Player.watch_flight(edit self) {
-  while @app.stage is :flight(_, _) {
+  while @app.stage is :flight(_, _, _) {
     _ = @wait(@session.next_timeout() else panic("the flight has stalled"))
   }
 }
@@ -424,7 +424,7 @@ test "a refused line doesn't use up the try, and Tab passes up a side trip but n
   for _ in 0..2 {
     screen = player.press("\t")
     expect screen.contains("Leg 3 of 12") and screen.contains("» bull «")
-    expect screen.contains("Grip 8") and player.app.journey.berries == 0
+    expect screen.contains("Berries 0  Grip 8")
     expect not screen.contains("dukc") and player.app.draft.text == ""
   }
 }
@@ -456,8 +456,7 @@ test "a wrong turn ends a side trip, with its costs, its reason and what would h
   expect player.fit_shown(:hill) == if arrow == right { "2 off" } else { "1 off" }
 
   next = player.press("\r")
-  expect next.contains("Leg 3 of 12") and next.contains("Grip {grip}")
-  expect player.app.journey.berries == 0
+  expect next.contains("Leg 3 of 12") and next.contains("Berries 0  Grip {grip}")
   later = player.press("steer\r\r\r")
   expect later.contains("Leg 4 of 12") and later.contains("Send the geese")
 }
@@ -465,7 +464,7 @@ test "a wrong turn ends a side trip, with its costs, its reason and what would h
 test "with 2 grip he can still win a berry" {
   var player = at_first_side_trip("boat\r\r\r".repeat(3))
   screen = player.press("duck{left}\r\r")
-  expect screen.contains("Grip 1") and player.app.journey.berries == 1
+  expect screen.contains("Berries 1  Grip 1")
   expect not screen.contains("too weak")
 }
 
@@ -484,4 +483,41 @@ test "with 1 grip he's too weak for a side trip, and only the verdict before it 
   expect verdict.contains("would have been free")
   expect player.press("\r").contains("» bull «")
   expect not player.press(each("steer", "bull") + "\r\r").contains("too weak")
+}
+
+test "a side trip is labeled, and shows its berry and its terms whatever is on the line" {
+  var player = at_first_side_trip()
+  screen = player.press(each("", "dukc\r", "duck{right}"))
+  leg = player.press("\t")
+  for words in ["Side trip", "● berry", "needs a clear sound", "one try", "Tab pass it up"] {
+    expect screen.contains(words) and not leg.contains(words)
+  }
+
+  expect screen.contains("Esc quit")
+}
+
+test "the berries don't give a side trip's verdict away" {
+  (arrow, mumble, berries, grip) = each((left, "guK", 1, 7), (right, "Dug", 0, 5))
+  var player = at_first_side_trip()
+  var screen = player.press("duck{arrow}\r")
+  for _ in 0..=app.flight_beats {
+    expect screen.contains("“{mumble}!”") and screen.contains("Berries 0  Grip 8")
+    expect screen.contains("Side trip") and screen.contains("● berry")
+    screen = player.wait(beat_length)
+  }
+
+  expect screen.contains("Berries {berries}  Grip {grip}") and screen.contains("Side trip")
+  expect screen.contains("● berry") == (berries == 0)
+
+  // The verdict waits, as it does on a leg.
+  expect player.press("\r") == screen
+  _ = player.wait(500ms)
+  expect player.press("\r").contains("Leg 3 of 12")
+}
+
+test "a clear k tells the duck from the dog and the hill" {
+  var player = at_first_side_trip()
+  expect player.press("duck{left}\r\r").contains("out came “guK”")
+  for thing in [Thing.dog, :hill] { expect player.fit_shown(thing) == "1 off" }
+  expect player.fit_shown(:duck) == "fits"
 }
