@@ -2,7 +2,10 @@
 // Times, such as `now`, are counted from the start of the program.
 import extra/tui { Key }
 import ./draft { Draft, UnknownWord, is_after_backspace, is_after_char, is_well_spelled, spells }
-import ./journey { Journey, Refusal, Turn, is_after_flying_on, is_after_turn, is_setting_out }
+import ./journey {
+  Journey, MealRefusal, Refusal, Turn, is_after_flying_on, is_after_meal, is_after_turn,
+  is_setting_out,
+}
 import ./route
 
 pub const flight_beats = 18
@@ -17,13 +20,14 @@ pub type Stage =
   | typing
   | flight(Turn, grip_before: Size, berries_before: Size)
   | verdict(Turn, arrived_at: Duration?)
+  | camp
   | ending
 
 // What's in front of the game, and takes its keys.
 pub type Cover = rules | quit_question
 
-// Why the last direction wasn't said.
-pub type Notice = unknown_word(Text) | refused(Refusal)
+// Why the last direction wasn't said, or the last berry eaten.
+pub type Notice = unknown_word(Text) | refused(Refusal) | refused_meal(MealRefusal)
 
 pub type App {
   pub readonly seed: Int,
@@ -47,7 +51,8 @@ pub type App {
 // He's only asked for a direction while he's flying, and there's no ending until he isn't.
 spec fn suits(stage: Stage, journey: Journey) -> Bool {
   match stage {
-    :typing => journey.status() is :flying
+    :typing => journey.status() is :flying and journey.place is not :camp
+    :camp => journey.place is :camp
     :ending => journey.status() is not :flying
     :flight(_, _, _) | :verdict(_, _) => true
   }
@@ -87,7 +92,10 @@ pub fn App.press(edit self, key: Key, now: Duration) {
   spec before = old self
   spec is_typing = before.cover is none and before.stage is :typing
   spec speaks = key is :enter and is_typing and can_say(before.draft, before.journey)
-  spec flies_on = key is :tab and is_typing and before.journey.place is :side_trip(_)
+  spec is_camping = before.cover is none and before.stage is :camp
+  spec eats = key is :char('e' | 'E') and is_camping
+  spec flies_on =
+    key is :tab and (is_camping or (is_typing and before.journey.place is :side_trip(_)))
   spec restarts = key is :enter and before.cover is none and before.stage is :ending
   spec is_too_soon = before.stage is :verdict(_, some(arrived_at)) and now - arrived_at < 500ms
 
@@ -103,7 +111,9 @@ pub fn App.press(edit self, key: Key, now: Duration) {
       and berries_before == before.journey.berries
   }
 
-  // Tab passes up a side trip, and the next leg starts with an empty line.
+  claim if eats { is_after_meal(before.journey, @journey) }
+
+  // Tab passes up a side trip or leaves a camp, and the next leg starts with an empty line.
   claim if flies_on {
     is_after_flying_on(before.journey, @journey)
       and @stage is :typing
@@ -116,7 +126,7 @@ pub fn App.press(edit self, key: Key, now: Duration) {
   claim restarts or @seed == before.seed
 
   // No other key, and no line that's refused, changes anything about the journey.
-  claim speaks or flies_on or restarts or identical(@journey, before.journey)
+  claim speaks or eats or flies_on or restarts or identical(@journey, before.journey)
 
   // Until it's said or passed up, the line changes only as it's typed.
   claim speaks or flies_on or match (is_typing, key) {
@@ -136,13 +146,14 @@ pub fn App.press(edit self, key: Key, now: Duration) {
   }
 
   // Nor can anything hold him for long between directions. Any key clears a cover, and Enter moves
-  // on, except in the half second after a verdict came up by itself.
+  // on, except in the half second after a verdict came up by itself, or at a camp.
   claim before.cover is none or @cover is none or @has_quit
   claim if key is :enter and before.cover is none {
     @cover is none and match before.stage {
       :typing => speaks or @stage is :typing
       :flight(turn, _, _) => @stage == :verdict(turn, none)
-      :verdict(_, _) => is_too_soon or @stage is :typing | :ending
+      :verdict(_, _) => is_too_soon or @stage is :typing | :camp | :ending
+      :camp => identical(self, before)
       :ending => @stage is :typing
     }
   }
@@ -174,11 +185,19 @@ fn App.play(edit self, key: Key, now: Duration) {
     :typing => @edit_draft(key)
     :flight(turn, _, _) => if key is :enter { @begin(:verdict(turn, none)) }
     :verdict(_, some(arrived_at)) if now - arrived_at < verdict_wait => {}
-    :verdict(_, _) => if key is :enter {
-      @begin(if @journey.status() is :flying { :typing } else { :ending })
+    :verdict(_, _) => if key is :enter { @begin(stage_after_verdict(@journey)) }
+    :camp => match key {
+      :char('e' | 'E') => @journey.eat() catch reason { @notice = :refused_meal(reason) }
+      :tab => @fly_on()
+      else => {}
     }
     :ending => if key is :enter { self = App { ..App.new(@seed +% 1), cover: none } }
   }
+}
+
+fn stage_after_verdict(journey: Journey) -> Stage {
+  if journey.status() is not :flying { return :ending }
+  if journey.place is :camp { :camp } else { :typing }
 }
 
 pub fn App.tick(edit self, now: Duration) {
@@ -198,9 +217,11 @@ fn App.begin(edit self, take stage: Stage) {
 }
 
 fn App.fly_on(edit self) {
-  proved require @stage is :typing
+  proved require @stage is :typing | :camp
 
   @journey.fly_on()
+  @stage = :typing
+  @beat = 0
   @draft = Draft.new()
   @notice = none
 }

@@ -8,6 +8,7 @@ import ./speech { Phrase }
 pub const full_grip = 8
 pub const clear_sound_cost = 1
 pub const wrong_turn_cost = 2
+pub const grip_per_berry = 2
 
 pub type Journey {
   pub readonly legs: List<Leg>,
@@ -22,13 +23,16 @@ pub type Journey {
   // He can't both arrive and fall.
   claim @legs_done < @legs.size or @grip > 0
   claim if @place is :side_trip(trip) { side_trip_after(@legs_done, @side_trips) == trip }
+  claim if @place is :camp { @legs_done is 3 | 6 | 9 and @grip > 0 }
 
 // He's on the next leg, or at a stop on the way to it. If he has fallen, it's where he fell.
-pub type Place = leg | side_trip(SideTrip)
+pub type Place = leg | side_trip(SideTrip) | camp
 
 pub type Status = flying | home | fallen
 
 pub type Refusal = silent | out_of_breath | last_grip
+
+pub type MealRefusal = no_berry | full_grip
 
 // What came of one direction.
 pub data Turn {
@@ -135,6 +139,8 @@ pub spec fn is_after_turn(before: Journey, turn: Turn, after: Journey) -> Bool {
 spec fn is_at_end_of_leg(journey: Journey) -> Bool {
   if side_trip_after(journey.legs_done, journey.side_trips) is some(trip) and journey.grip > 1 {
     journey.place == :side_trip(trip)
+  } else if journey.legs_done is 3 | 6 | 9 and journey.berries >= 1 and journey.grip < 8 {
+    journey.place is :camp
   } else {
     journey.place is :leg
   }
@@ -142,7 +148,7 @@ spec fn is_at_end_of_leg(journey: Journey) -> Bool {
 
 // After a wrong turn on a leg, the geese circle back to it. A side trip only gets one try.
 pub fn Journey.say(edit self, phrase: Phrase) -> Turn {
-  require @status() is :flying
+  require @status() is :flying, @place is not :camp
   spec leg = (old self).leg()
   spec place = old @place
   spec is_mouth_open = phrase.clear is not none
@@ -186,10 +192,37 @@ pub fn Journey.say(edit self, phrase: Phrase) -> Turn {
     if route.legs_before_side_trips.find(@legs_done) is some(index) {
       turn.misses_side_trip = not can_open_mouth(@grip)
       if not turn.misses_side_trip { @place = :side_trip(@side_trips[index]) }
+    } else if route.legs_before_camps.has(@legs_done) and @meal_refusal() is none {
+      @place = :camp
     }
   }
 
   turn
+}
+
+// Why he won't eat, if he won't.
+fn Journey.meal_refusal(self) -> MealRefusal? {
+  if @berries == 0 { :no_berry } else if @grip == full_grip { :full_grip } else { none }
+}
+
+// All that offering him a berry does.
+pub spec fn is_after_meal(before: Journey, after: Journey) -> Bool {
+  if before.berries == 0 or before.grip == 8 { return identical(after, before) }
+  after.berries == before.berries - 1
+    and after.grip == min(before.grip + 2, 8)
+    and has_same_route(before, after)
+    and after.legs_done == before.legs_done
+    and after.place is :camp
+}
+
+pub fn Journey.eat(edit self) {
+  require @place is :camp
+  claim is_after_meal(old self, self)
+  claim fails == (old @berries == 0 or old @grip == 8)
+
+  if @meal_refusal() is some(refusal) { fail refusal }
+  @berries -= 1
+  @grip = min(@grip + grip_per_berry, full_grip)
 }
 
 // Nothing changes but his place, so flying on is free and can't skip a leg.

@@ -59,6 +59,7 @@ test "too few or too many words are refused, for free" {
 test "the side trips come in order, after legs 2, 4, 5, 7, 8, 10 and 11, and each gives a berry" {
   var journey = boats(), legs_before = List<Size>()
   while journey.status() is :flying {
+    if journey.place is :camp { journey.fly_on() }
     _ = journey.say(ship)
     if journey.place is :side_trip(trip) {
       expect trip == journey.side_trips[legs_before.size]

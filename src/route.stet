@@ -20,8 +20,9 @@ pub table Country | title: Str      | decoy_count: Size | breath: Size | draft_c
 const legs_per_country = 3
 pub const leg_count = legs_per_country * Country.all.size
 
-// The legs that a side trip follows, counting from 1.
+// The legs that a side trip or a camp follows, counting from 1.
 pub const legs_before_side_trips: [Size; 7] = [2, 4, 5, 7, 8, 10, 11]
+pub const legs_before_camps: [Size; 3] = [3, 6, 9]
 
 // A random seed is kept short, so that it's easy to pass on.
 pub const random_seed_count = 100_000

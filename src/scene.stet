@@ -32,8 +32,10 @@ pub fn put_centered(edit frame: Frame, middle: Int, row: Int, text: Str, style: 
   frame.put(middle - text.char_count() / 2, row, text, style)
 }
 
+pub fn draw_ground(edit frame: Frame, row: Int) { frame.put(0, row, `"`.repeat(width), grass) }
+
 pub fn draw_landscape(edit frame: Frame, landscape: Landscape) {
-  frame.put(0, ground_row, `"`.repeat(width), grass)
+  draw_ground(edit frame, ground_row)
   for position, landmark in landscape.view() {
     middle = column_of(landscape, position)
     draw_landmark(edit frame, middle, landmark)

@@ -20,13 +20,14 @@ const wings_down = [
 ]
 
 const shell = Style { color: :green, bold: true }
+const wood = Style { color: :numbered(130) }
 
 fn draw_geese(edit frame: Frame, middle: Int, beat: Size) {
   for row, line in if beat / beats_per_flap % 2 == 0 { wings_up } else { wings_down } {
     put_centered(edit frame, middle, row, line, Style { bold: true })
   }
 
-  put_centered(edit frame, middle, 1, "===========", Style { color: :numbered(130) })
+  put_centered(edit frame, middle, 1, "===========", wood)
 }
 
 fn draw_turtle(edit frame: Frame, middle: Int, row: Int, face: Str) {
@@ -57,6 +58,41 @@ pub fn draw_flight(edit frame: Frame, phrase: Phrase, destination: Int, beat: Si
   for side in [-6, 6] {
     frame.put(middle + side, 0, if beat < pause { "?" } else { "!" }, Style {})
   }
+}
+
+const night_sky = [
+  `  *           .              *                 .-.       .  `,
+  `        .            *               .        ( (           `,
+  `.                          .               *   '-'     *    `,
+]
+
+const resting_geese = [
+  `       _                                       _       `,
+  `      (o>                                     <o)      `,
+  `  ____/ )                                     ( \____  `,
+  ` <_____/                                       \_____> `,
+]
+
+const flames = [[`  (  `, ` ) ) `, `( ( )`], [`  )  `, ` ( ( `, `( ) )`]]
+
+// They sit around a fire, with the stick laid down, and his berries beside him.
+pub fn draw_camp(edit frame: Frame, berries: Size, beat: Size) {
+  middle = width / 2
+  ground_row = 11
+  scene.draw_ground(edit frame, ground_row)
+  for row, line in night_sky { put_centered(edit frame, middle, 1 + row, line, Style {}) }
+  for row, line in resting_geese {
+    put_centered(edit frame, middle, ground_row - 4 + row, line, Style { bold: true })
+  }
+
+  for row, line in flames[beat / beats_per_flap % 2] {
+    put_centered(edit frame, middle + 9, ground_row - 4 + row, line, Style { color: :red })
+  }
+
+  put_centered(edit frame, middle + 9, ground_row - 1, "=xXXXx=", wood)
+  put_centered(edit frame, middle - 9, ground_row + 1, "===========", wood)
+  draw_turtle(edit frame, middle - 9, ground_row - 3, "(^o^)")
+  frame.put(middle - 4, ground_row - 1, "●".repeat(berries), scene.berry)
 }
 
 const lake = [

@@ -1,7 +1,9 @@
 // The sentences that tell the player what has happened.
 import ./app { Notice }
 import ./geese
-import ./journey { Journey, Place, Turn, clear_sound_cost, full_grip, wrong_turn_cost }
+import ./journey {
+  Journey, Place, Turn, clear_sound_cost, full_grip, grip_per_berry, wrong_turn_cost,
+}
 import ./leg { Leg }
 import ./side_trip { SideTrip }
 import ./word { Word }
@@ -49,6 +51,8 @@ pub fn complaint(notice: Notice) -> Text {
     :refused(:silent) => "The geese are waiting. Type a word first."
     :refused(:out_of_breath) => "He hasn't the breath for that many words."
     :refused(:last_grip) => "He'd fall! With so little grip, he has to keep his mouth shut."
+    :refused_meal(:no_berry) => "He has no berry left to eat."
+    :refused_meal(:full_grip) => "His grip is already full, so a berry would be wasted."
   }
 }
 
@@ -102,6 +106,15 @@ fn sound_name(word: Word, position: Size) -> Text {
   if word.sounds[..position].has(sound) { return "second “{sound.name}”" }
   if word.sounds[position + 1..].has(sound) { return "first “{sound.name}”" }
   "“{sound.name}”"
+}
+
+pub const camp = Passage {
+  heading: "Camp",
+  lines: [
+    "The geese land, and for once his mouth isn't full.",
+    "Each berry that he eats gives back {grip_per_berry} grip, up to {full_grip}.",
+    "Only those that he doesn't eat count when he gets home.",
+  ],
 }
 
 pub fn ending(journey: Journey) -> Passage {

@@ -1,7 +1,7 @@
 // Lays out the screen: the journey so far, the landscape, the turtle's words, and the keys.
 import extra/term_ui as ui
 import extra/tui { Frame, Style }
-import ./app { App, Stage }
+import ./app { App, Notice, Stage }
 import ./journey { Place, full_grip }
 import ./route
 import ./scene { width }
@@ -84,18 +84,18 @@ fn draw_rules(edit page: Frame, beat: Size) {
 fn draw_game(edit page: Frame, app: App) {
   leg_index = match app.stage {
     :flight(turn, _, _) | :verdict(turn, _) => turn.leg_index
-    :typing | :ending => min(app.journey.legs_done, app.journey.legs.size - 1)
+    :typing | :camp | :ending => min(app.journey.legs_done, app.journey.legs.size - 1)
   }
 
   place = match app.stage {
     :flight(turn, _, _) | :verdict(turn, _) => turn.place
-    :typing | :ending => app.journey.place
+    :typing | :camp | :ending => app.journey.place
   }
 
   leg = app.journey.legs[leg_index]
   landscape = place.landscape(leg)
   var picture = Frame.new((width, scene.height))
-  if app.stage is not :ending { scene.draw_landscape(edit picture, landscape) }
+  if app.stage is not :camp | :ending { scene.draw_landscape(edit picture, landscape) }
   if place is :side_trip(_) and is_berry_in_sight(app.stage) {
     scene.draw_berry(edit picture, landscape)
   }
@@ -130,6 +130,12 @@ fn draw_game(edit page: Frame, app: App) {
       draw_passage(edit page, story.verdict(leg, turn, app.journey.grip), turn.is_right)
       draw_keys(edit page, "Enter go on")
     }
+    :camp => {
+      sky.draw_camp(edit picture, app.journey.berries, app.beat)
+      draw_passage(edit page, story.camp, is_good: true)
+      if app.notice is some(notice) { draw_complaint(edit page, notice) }
+      draw_keys(edit page, "e eat a berry   Tab fly on")
+    }
     :ending => {
       is_home = app.journey.status() is :home
       sky.draw_ending(edit picture, is_home, app.beat)
@@ -160,6 +166,7 @@ fn draw_progress(edit page: Frame, leg_index: Size, place: Place) {
   label: Text = match place {
     :leg => "Leg {leg_index + 1} of {route.leg_count}"
     :side_trip(_) => "Side trip"
+    :camp => "Camp"
   }
 
   page.put(1, 0, route.country_of(leg_index).title, Style { bold: true })
@@ -204,10 +211,14 @@ fn draw_draft(edit page: Frame, app: App) {
   // Once a sound is picked, the line is finished, since any edit would drop that choice.
   complaint = if phrase.clear is none { app.notice } else { app.objection() }
   if complaint is some(notice) {
-    page.put(3, panel_row + 4, story.complaint(notice), bad)
+    draw_complaint(edit page, notice)
   } else if phrase.clear is not none {
     page.put(3, panel_row + 4, story.open_mouth_warning, accent)
   }
+}
+
+fn draw_complaint(edit page: Frame, notice: Notice) {
+  page.put(3, panel_row + 4, story.complaint(notice), bad)
 }
 
 // Lines up each sound with the noise that it becomes.

@@ -379,7 +379,9 @@ test "other keys, chords and pastes neither change the line nor say it" {
 
 type Move = safe_words | other_word(u8) | keys(u8) | wait
 
-test "whatever is pressed, only words and Tab change his grip or his place" (moves: [Move; 40]) {
+test "whatever is pressed, only words, eating and Tab change his grip or his place" (
+  moves: [Move; 40],
+) {
   keys = ["\r", "\t", "\r\r\r", right, left, "\x7f", " ", "?", "\x1b", "é", "z".repeat(90)]
   var player = Player.new()
   for move in moves {
@@ -392,11 +394,13 @@ test "whatever is pressed, only words and Tab change his grip or his place" (mov
       :wait => ""
     }
 
+    meals = if player.app.stage is :camp { pressed.count("e") } else { 0 }
     player.session.advance(beat_length)
     screen = player.press(pressed)
     expect screen.contains("Grip") or screen.contains("Press any key")
     if not pressed.contains("\r") {
-      expect player.app.journey.grip == before.grip
+      eaten = before.berries - player.app.journey.berries
+      expect 0 <= eaten <= meals and player.app.journey.grip == min(before.grip + 2 * eaten, 8)
       expect player.app.journey.legs_done == before.legs_done
       expect player.app.journey.place == before.place or pressed == "\t"
     }
@@ -520,4 +524,51 @@ test "a clear k tells the duck from the dog and the hill" {
   expect player.press("duck{left}\r\r").contains("out came “guK”")
   for thing in [Thing.dog, :hill] { expect player.fit_shown(thing) == "1 off" }
   expect player.fit_shown(:duck) == "fits"
+}
+
+// Seed 5's first camp, with one berry, after these keys on leg 1.
+fn at_first_camp(keys: Str = "") -> Player {
+  var player = at_first_side_trip(keys)
+  _ = player.press("duck{left}\r\r\rsteer\r\r\r")
+  player
+}
+
+test "at a camp, e eats a berry, and only Tab flies on" {
+  var player = at_first_camp()
+  camp = player.press("")
+  expect camp.contains("Camp") and camp.contains("Berries 1  Grip 7")
+  expect camp.contains("e eat a berry   Tab fly on   ? rules   Esc quit")
+  expect camp.contains("=xXXXx=") and not camp.contains("»")
+  expect player.press("\r\rship {right}\x7f\r") == camp
+
+  fed = player.press(each("e", "E"))
+  expect fed.contains("Camp") and fed.contains("Berries 0  Grip 8")
+  expect player.wait(2s).contains("Camp")
+  leg = player.press("\t")
+  expect leg.contains("Leg 4 of 12") and leg.contains("Berries 0  Grip 8")
+  expect player.app.draft.text == ""
+}
+
+test "with no berry he can't eat, and the camp says so" {
+  var player = at_first_camp("boat\r\r\r")
+  expect player.press("").contains("Berries 1  Grip 5")
+  fed = player.press("e")
+  expect fed.contains("Berries 0  Grip 7") and not fed.contains("no berry")
+  refused = player.press("e")
+  expect refused.contains("Berries 0  Grip 7") and refused.contains("no berry")
+  expect not player.press("\t").contains("no berry")
+}
+
+test "? and Esc work at a camp, and the key that puts them away does nothing else" {
+  var player = at_first_camp()
+  camp = player.press("")
+  (key, words) = each(("?", "Press any key"), ("\x1b", "Give up"))
+  expect player.press(key).contains(words)
+  expect player.press(each("e", "\t")) == camp
+}
+
+test "he can't eat or fly on until the geese have landed" {
+  var player = at_first_side_trip()
+  screen = player.press("duck{left}\r\r\rsteer\re\t\re\t\r")
+  expect screen.contains("Camp") and screen.contains("Berries 1  Grip 7")
 }
