@@ -17,6 +17,7 @@ pub type Journey {
   pub readonly place: Place = :leg,
   pub readonly grip: Size = full_grip,
   pub readonly berries: Size = 0,
+  pub readonly has_turned_wrong: Bool = false,
 }
   claim @legs.size == 12 and @side_trips.size == 7
   claim @legs_done <= @legs.size and @grip <= full_grip
@@ -56,7 +57,11 @@ pub fn Journey.new(take legs: List<Leg>, take side_trips: List<SideTrip>) -> Jou
 }
 
 pub spec fn is_setting_out(journey: Journey) -> Bool {
-  journey.legs_done == 0 and journey.place is :leg and journey.grip == 8 and journey.berries == 0
+  journey.legs_done == 0
+    and journey.place is :leg
+    and journey.grip == 8
+    and journey.berries == 0
+    and not journey.has_turned_wrong
 }
 
 spec fn has_same_route(before: Journey, after: Journey) -> Bool {
@@ -126,6 +131,7 @@ pub spec fn is_after_turn(before: Journey, turn: Turn, after: Journey) -> Bool {
     and after.grip == before.grip - cost
     and after.legs_done == before.legs_done + (if finishes_leg { 1 } else { 0 })
     and after.berries == before.berries + (if wins_berry { 1 } else { 0 })
+    and after.has_turned_wrong == (before.has_turned_wrong or not turn.is_right)
     and if finishes_leg {
       is_at_end_of_leg(after)
     } else if after.grip == 0 {
@@ -182,6 +188,7 @@ pub fn Journey.say(edit self, phrase: Phrase) -> Turn {
 
   if phrase.clear is not none { @grip -= clear_sound_cost }
   if not is_right {
+    @has_turned_wrong = true
     @grip -= min(wrong_turn_cost, @grip)
     if @grip > 0 { @place = :leg }
   } else if @place is :side_trip(_) {
@@ -213,6 +220,7 @@ pub spec fn is_after_meal(before: Journey, after: Journey) -> Bool {
     and has_same_route(before, after)
     and after.legs_done == before.legs_done
     and after.place is :camp
+    and after.has_turned_wrong == before.has_turned_wrong
 }
 
 pub fn Journey.eat(edit self) {
@@ -232,6 +240,7 @@ pub spec fn is_after_flying_on(before: Journey, after: Journey) -> Bool {
     and after.legs_done == before.legs_done
     and after.grip == before.grip
     and after.berries == before.berries
+    and after.has_turned_wrong == before.has_turned_wrong
 }
 
 // Leaves any stop that he's at, for the next leg.

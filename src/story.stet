@@ -139,14 +139,16 @@ pub fn ending(journey: Journey) -> Passage {
     heading: "Home!",
     lines: [
       "Splash. He spits out the stick, with {journey.grip} of {full_grip} grip to spare.",
-      praise(journey.grip),
+      "He brought home {journey.berries} of {journey.side_trips.size} berries.",
+      praise(journey.berries, journey.grip, journey.has_turned_wrong),
     ],
   }
 }
 
-table praise(grip: Size) -> Str {
-  8     => "Not one slip. The geese will tell their goslings of the Great Mumbler."
-  5..=7 => "The geese agree that he's remarkably well spoken, for a turtle."
-  2..=4 => "His jaw aches, and he has no wish to see another stick."
-  else  => "He made it by the skin of his beak. Nobody mentions the flight again."
+table praise(berries: Size, grip: Size, has_turned_wrong: Bool) -> Str {
+  7 | _     | _     => "All seven! The whole lake feasts, and he talks with his mouth full."
+  _ | 8     | false => "Not one slip. The geese will tell their goslings of the Great Mumbler."
+  _ | 5..=8 | _     => "The geese agree that he's remarkably well spoken, for a turtle."
+  _ | 2..=4 | _     => "His jaw aches, and he has no wish to see another stick."
+  _ | _     | _     => "He made it by the skin of his beak. Nobody mentions the flight again."
 }

@@ -572,3 +572,77 @@ test "he can't eat or fly on until the geese have landed" {
   screen = player.press("duck{left}\r\r\rsteer\re\t\re\t\r")
   expect screen.contains("Camp") and screen.contains("Berries 1  Grip 7")
 }
+
+const seed_5_words: [Str; 12] = [
+  "ship", "brook", "steer", "rose", "dry", "brown", "blond", "peak", "teal", "dog bright",
+  "goat rose", "pond pool",
+]
+
+// Flies seed 5 as far as the next camp or home, and returns the text on the screen.
+fn Player.fly_to_landing(edit self, wins_side_trips: Bool) -> Text {
+  while @app.stage is :typing {
+    keys: Text = match @app.journey.place {
+      :side_trip(trip) if wins_side_trips => {
+        spot = trip.answer.clear else panic("the answer has no clear sound")
+        "{trip.answer.words[0].name}{right.repeat(spot.sound + 1)}\r\r\r"
+      }
+      :side_trip(_) => "\t"
+      else => "{seed_5_words[@app.journey.legs_done]}\r\r\r"
+    }
+
+    _ = @press(keys)
+  }
+
+  @press("")
+}
+
+test "he can bring all seven berries home, and the next journey starts with none" {
+  var player = Player.new(5)
+  for (berries, grip) in [(1, 7), (3, 5), (5, 3)] {
+    camp = player.fly_to_landing(wins_side_trips: true)
+    expect camp.contains("Camp") and camp.contains("Berries {berries}  Grip {grip}")
+    _ = player.press("\t")
+  }
+
+  home = player.fly_to_landing(wins_side_trips: true)
+  expect home.contains("1 of 8 grip") and home.contains("7 of 7 berries")
+  expect home.contains("All seven!") and not home.contains("skin of his beak")
+  next = player.press("\r")
+  expect next.contains("seed 6") and next.contains("Berries 0  Grip 8")
+}
+
+test "he won't eat with 8 grip, doesn't land with it, and scores only the berries that are left" {
+  var player = Player.new(5)
+  _ = player.fly_to_landing(wins_side_trips: true)
+  _ = player.press("\t")
+  _ = player.fly_to_landing(wins_side_trips: true)
+  for (berries, grip, is_refused) in [(2, 7, false), (1, 8, false), (1, 8, true)] {
+    camp = player.press("e")
+    expect camp.contains("Berries {berries}  Grip {grip}")
+    expect camp.contains("grip is already full") == is_refused
+  }
+
+  _ = player.press("\t")
+  home = player.fly_to_landing(wins_side_trips: false)
+  expect home.contains("8 of 8 grip") and home.contains("1 of 7 berries")
+  expect home.contains("Not one slip.")
+}
+
+test "if he passes up every side trip, there's no camp and no berry" {
+  var player = Player.new(5)
+  home = player.fly_to_landing(wins_side_trips: false)
+  expect home.contains("8 of 8 grip") and home.contains("0 of 7 berries")
+  expect home.contains("Not one slip.")
+}
+
+test "a wrong turn is a slip, even after he has eaten his way back to 8 grip" {
+  // This wrong turn is on leg 1, or else on the first side trip.
+  is_on_leg = each(true, false)
+  var player = at_first_side_trip(if is_on_leg { "boat\r\r\r" } else { "" })
+  _ = player.press(if is_on_leg { "\t" } else { "duck\r\r\r" })
+  expect player.fly_to_landing(wins_side_trips: true).contains("Berries 2  Grip 4")
+  _ = player.press("ee\t")
+  home = player.fly_to_landing(wins_side_trips: false)
+  expect home.contains("8 of 8 grip") and home.contains("remarkably well spoken")
+  expect not home.contains("Not one slip")
+}
