@@ -13,18 +13,21 @@ pub data Passage { heading: Text, lines: List<Text> }
 
 pub const rules = """
   Two geese are carrying a turtle home by a stick in his mouth. Only he knows
-  the way, and he has to say it through his teeth.
+  the way. Type a word from under the » marked « landmark, and press Enter.
+  The stick blurs his sounds, so boat and goat both come out as “goog”. The
+  geese fly to whichever landmark has the words that best fit what they hear.
+  If two fit equally, they take the nearer, and his is always the farthest.
 
-  Type a word from under the » marked « landmark, and press Enter. The stick
-  blurs his sounds, so boat and goat both come out as “goog”. The geese fly
-  to whichever landmark has the words that best fit what they hear. If two
-  fit equally, they take the nearer, and his is always the farthest.
+  Every leg has a word that nothing else in view sounds like, or in the
+  Highlands a pair. Trying words on the line is free. Pick one sound with
+  ← and →, and he'll open his mouth to say it clearly. That costs {clear_sound_cost} grip.
+  A wrong turn costs {wrong_turn_cost}, and he only has {full_grip}.
 
-  Look for a word that nothing else in view sounds like. There's always one,
-  or in the Highlands a pair. Trying words on the line is free.
+  A side trip wins a berry, but only with a clear sound. He gets one try, or
+  Tab passes it up for free. With 1 grip left, he's too weak to go.
 
-  Stuck? Pick one sound with ← and →, and he'll open his mouth to say it
-  clearly. That costs {clear_sound_cost} grip. A wrong turn costs {wrong_turn_cost}, and he only has {full_grip}.
+  After legs 3, 6 and 9 the geese camp, if he has a berry and needs it. There,
+  e eats one for {grip_per_berry} grip, and Tab flies on. Bring home all the berries you can.
   """
 
 pub const quit_question = "Give up this journey? Press y to quit, or any other key to fly on."

@@ -75,10 +75,10 @@ fn page_of(app: App) -> Frame {
 fn draw_rules(edit page: Frame, beat: Size) {
   var banner = Frame.new((width, 4))
   sky.draw_flyers(edit banner, width / 2, beat)
-  page.put_frame(0, 1, banner)
-  scene.put_centered(edit page, width / 2, 6, "TURTLE WITH HIS MOUTH FULL", accent)
-  for row, line in story.rules.lines() { page.put(2, 8 + row, line, plain) }
-  scene.put_centered(edit page, width / 2, 22, "Press any key", muted)
+  page.put_frame(0, 0, banner)
+  scene.put_centered(edit page, width / 2, 4, "TURTLE WITH HIS MOUTH FULL", accent)
+  for row, line in story.rules.lines() { page.put(2, 6 + row, line, plain) }
+  scene.put_centered(edit page, width / 2, keys_row, "Press any key", muted)
 }
 
 fn draw_game(edit page: Frame, app: App) {
