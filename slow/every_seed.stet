@@ -1,21 +1,26 @@
-// Lays out every journey that a new game can draw, and flies each one home.
+// Lays out every journey that a new game can draw, and flies each one home, with no berry and with
+// all seven.
 //
 //     stet build slow/every_seed.stet -o tmp/every_seed && tmp/every_seed
 import cores
+import /src/best_play
 import /src/journey { Journey, full_grip }
 import /src/route
-import /src/speech { Phrase }
 
 fn can_be_flown(seed: Int) -> Bool {
   legs = route.plan(seed)
-  var journey = Journey.new(legs, route.plan_side_trips(seed))
-  for leg in legs {
-    journey.fly_on()
-    _ = journey.say(Phrase { words: leg.safe_words }) catch _ { return false }
-  }
+  trips = route.plan_side_trips(seed)
+  var straight = Journey.new(legs, trips), roundabout = Journey.new(legs, trips)
+  best_play.fly_straight_home(edit straight) catch _ { return false }
+  best_play.win_every_berry(edit roundabout) catch _ { return false }
 
   has_no_repeat = Set.of(legs.map(leg => leg.landscape.target.thing)).size == legs.size
-  has_no_repeat and journey.status() is :home and journey.grip == full_grip
+    and Set.of(trips.map(trip => trip.landscape.target.thing)).size == trips.size
+  has_no_repeat
+    and straight.status() is :home
+    and straight.grip == full_grip
+    and roundabout.status() is :home
+    and roundabout.berries == 7
 }
 
 fn main() -> u8 {

@@ -23,8 +23,19 @@ pub type Journey {
   claim @legs_done <= @legs.size and @grip <= full_grip
   // He can't both arrive and fall.
   claim @legs_done < @legs.size or @grip > 0
-  claim if @place is :side_trip(trip) { side_trip_after(@legs_done, @side_trips) == trip }
+  claim if @place is :side_trip(trip) {
+    side_trip_after(@legs_done, @side_trips) == trip and @grip != 1
+  }
   claim if @place is :camp { @legs_done is 3 | 6 | 9 and @grip > 0 }
+  claim @berries <= side_trips_behind(self)
+  // A side trip never comes around again, and he gains a berry only as he leaves one behind.
+  claim every pub method {
+    max(@berries - old @berries, 0) <= side_trips_behind(self) - side_trips_behind(old self)
+  }
+  // Only eating brings grip back, or takes a berry away.
+  claim every pub method except [eat] { @grip <= old @grip and @berries >= old @berries }
+  // Only a direction can finish a leg.
+  claim every pub method except [say] { @legs_done == old @legs_done }
 
 // He's on the next leg, or at a stop on the way to it. If he has fallen, it's where he fell.
 pub type Place = leg | side_trip(SideTrip) | camp
@@ -70,6 +81,22 @@ spec fn has_same_route(before: Journey, after: Journey) -> Bool {
 
 spec fn side_trip_after(legs_done: Int, side_trips: [SideTrip]) -> SideTrip? {
   side_trips.get(try [2, 4, 5, 7, 8, 10, 11].find(legs_done))
+}
+
+// How many he has won, lost, passed up or missed.
+pub spec fn side_trips_behind(journey: Journey) -> Int {
+  reached = match journey.legs_done {
+    0 | 1 => 0
+    2 | 3 => 1
+    4 => 2
+    5 | 6 => 3
+    7 => 4
+    8 | 9 => 5
+    10 => 6
+    else => 7
+  }
+
+  if journey.place is :side_trip(_) { reached - 1 } else { reached }
 }
 
 pub fn Journey.status(self) -> Status {
@@ -180,10 +207,17 @@ pub fn Journey.say(edit self, phrase: Phrase) -> Turn {
     succeeds and @legs_done == old @legs_done + 1 and @grip == old @grip
   }
 
+  // No berry is won with his mouth shut, and a side trip's answer always wins one.
+  claim if not is_mouth_open { @berries == old @berries }
+  claim if place is :side_trip(trip) and phrase == trip.answer {
+    succeeds and @berries == old @berries + 1 and @grip == old @grip - 1
+  }
+
   if @refusal(phrase) is some(refusal) { fail refusal }
   landscape = @place.landscape(@leg())
   destination = landscape.destination(phrase)
   is_right = destination == landscape.target_position()
+  prove if phrase.words is [word] and not is_mouth_open { phrase == Phrase { words: [word] } }
   var turn = Turn { leg_index: @legs_done, place: @place, phrase, destination, is_right }
 
   if phrase.clear is not none { @grip -= clear_sound_cost }

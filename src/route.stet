@@ -147,13 +147,22 @@ pub fn plan_side_trips(seed: Int) -> List<SideTrip> {
   claim result.size == 7 and result[0].landscape.target.thing == :duck
   claim every trip in result { 2 <= trip.landscape.decoys.size <= 4 }
   claim every trip in result[1..] { is_hard_to_guess(trip.landscape) }
+  claim result.all_distinct(trip => trip.landscape.target.thing)
 
   var rng = random.stream(seed, 1)
   var things = Thing.all.filter(thing => thing is not :duck)
+  spec unshuffled = things
+  prove Thing.all.all_distinct(thing => thing)
+  prove things.all_distinct(thing => thing)
   rng.shuffle(edit things)
+  proof permutation_distinct(things, unshuffled, thing => thing)
+  prove every thing in things { thing != :duck }
 
   var trips: List<SideTrip> = [first_side_trip()]
   for index in 1..legs_before_side_trips.size {
+    invariant trips.size == index and trips[0].landscape.target.thing == :duck
+    invariant every at in 1..index { trips[at].landscape.target.thing == things[at] }
+
     country = country_of(legs_before_side_trips[index] - 1)
     trip = tricky_side_trip(edit rng, things[index], country, max_attempts)
     trips.push(trip else panic("every thing can be made a side trip of"))
