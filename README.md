@@ -12,11 +12,17 @@ The words for each landmark are written under it. Find one for the » marked « 
 
 He starts with 8 grip, and falls at 0. A clear sound costs 1, and a wrong turn costs 2.
 
+**Side trips** follow legs 2, 4, 5, 7, 8, 10 and 11. Each has a berry that no word reaches with his mouth shut, so find one word and one clear sound. He gets one try, or Tab passes it up for free. With 1 grip he's too weak to go.
+
+**Camps** follow legs 3, 6 and 9, if he has a berry and less than 8 grip. There he can eat berries for 2 grip each, up to 8. The score is the berries that he brings home, and all seven take every bit of grip that he can spare.
+
 | Key | What it does |
 |-|-|
 | Letters, Space, Backspace | Type a direction |
 | ← → | Pick one sound to say clearly, or none |
 | Enter | Say it, skip the flight, or go on |
+| Tab | Pass up a side trip, or fly on from a camp |
+| e | Eat a berry, at a camp |
 | ? | Show the rules |
 | Esc | Quit |
 
@@ -32,34 +38,44 @@ Each of these holds unless the program panics.
 - The view is the decoys, nearest first, and then the target, which no decoy looks just like. They reach the target just when it fits better than every decoy.
 
 **The keys**
-- Letters, Space and Backspace edit the line as typed, and each edit shuts his mouth. Until it's said, nothing else changes its text, and only the arrows can pick a clear sound, which is always one on the line.
+- Letters, Space and Backspace edit the line as typed, and each edit shuts his mouth. Until it's said, or Tab passes up its side trip, nothing else changes its text, and only the arrows can pick a clear sound, which is always one on the line.
 - Enter says exactly the words on the line, in order, with the sound that was picked. It's refused just when the line is empty, has an unknown word or too many words, or would spend his last grip on a clear sound. A refused line stays as it was, and costs nothing. But a typing mistake that spells another word, such as *rook* for *brook*, is said like any other.
-- A clear sound and a wrong turn cost what's said above, and no other direction costs anything. He gets one leg further just when the geese reach the target, and he never falls on the way to it.
-- No other key and no amount of waiting changes his grip, his place or the landscapes. The one exception is Enter after he's home or has fallen, which starts the next seed's journey with 8 grip.
+- A clear sound and a wrong turn cost what's said above, and no other direction costs anything. He gets one leg further just when the geese reach a leg's target, and he never falls on the way to a target.
+- Tab leaves a camp, or a side trip before he speaks, for the next leg with an empty line. It costs nothing, and skips no leg.
+- At a camp, e or E eats one berry for 2 grip, up to 8. With no berry or with 8 grip, it changes neither. Enter does nothing there.
+- No other key and no amount of waiting changes his grip, his berries, his place or the landscapes. The one exception is Enter after he's home or has fallen, which starts the next seed's journey with 8 grip and no berry.
 - Every leg has a description, made of words that are true of its target, that gets there with his mouth shut. Typing it and pressing Enter works however weak his grip is, and costs none.
 - Any key puts the rules away, and Enter moves on from a flight or an ending.
 - Only Enter leaves a verdict. It does so at any time but the half second after the flight ended by itself, and no key shortens or lengthens that wait.
 - Apart from Ctrl-C or a signal, the game quits just when you answer y to its question, or press Esc at an ending.
 - Handling a key always finishes. Typing and saying a line can't panic, leaving aside an overflow in the geese's sum and the stack that they use to compare two words.
 
+**Side trips, camps and berries**
+- He comes to a side trip or a camp just when it's said above. After one try at a side trip, he's on the next leg or has fallen.
+- No word in the vocabulary wins a side trip with his mouth shut, and one of its target's own words does with one clear sound. That holds because each is checked as it's laid out (see below).
+- He gains a berry just when the geese reach a side trip's target, so one at most from each, and loses one only by eating it. Only eating brings grip back, and it never passes 8.
+- Every journey can be flown home with all seven berries, and also with no side trip at all.
+
 **The route**
 - Laying out a journey always finishes, though it may give up (see below).
-- The journey that's played is the one laid out for its seed. It has twelve legs, from a boat to a lake, each with its country's number of decoys and words of breath.
+- The journey that's played is the one laid out for its seed. It has twelve legs, from a boat to a lake, each with its country's number of decoys and words of breath. It has seven side trips of three to five landmarks. The first marks a duck, and no two mark the same kind of thing.
 
 ## What's checked as it runs
 - Each leg is tricky: the target's plain name misleads, and where he has breath for two words, none of the target's works alone. The search checks this of each draft, and it's proved that a leg which passes does mislead the geese, as the fixed first leg does.
-- The search panics if none of a leg's 200 drafts passes. It isn't proved that no seed does so.
+- Each side trip needs a clear sound, and can be won with one. The geese are tried on every word in the vocabulary with his mouth shut. On all but the first, it's also checked that at most a third of the ways to pick one of the target's words and one clear sound get there.
+- The search panics if none of the 200 drafts for a leg or a side trip passes. It isn't proved that no seed does so.
 
 ## What's only tested
-- That the search doesn't give up, and that no target comes twice. The tests try 43 fixed seeds and some generated ones, and check on a sample that over a third of the drafts pass, for every target in every country. slow/every_seed.stet flies all 100,000 seeds that a new game can draw. Run it after changing the vocabulary or the search. It takes 10 to 25 minutes on four cores:
+- That the search doesn't give up, and that no two legs have the same target. The tests try 43 fixed seeds for legs, 23 for side trips, and some generated ones. They check on a sample, for every target, that over a third of a leg's drafts pass, and over a quarter of a side trip's. slow/every_seed.stet flies all 100,000 seeds that a new game can draw. Run it after changing the vocabulary or the search. It takes 10 to 25 minutes on four cores:
 
       stet build slow/every_seed.stet -o tmp/every_seed && tmp/every_seed
 
-- That seeds 1 to 20 keep their journeys from one version to the next, and that each word said with his mouth shut keeps its result on them.
+- That seeds 1 to 20 keep their legs and side trips from one version to the next, and that each word said with his mouth shut keeps its result on those legs.
+- That the check on a third of the ways counts them all.
 - That a clear vowel tells apart words that are mumbled alike but have different vowels, such as *bull* and *pool*.
 - That the arrows reach every sound in turn, the preview of a line that has an unknown word, and which reason is given for a refusal.
 - That a flight ends by itself, that ? shows the rules, that Esc asks the question, and that `--seed` is read.
 - That the terminal's keys and the clock reach the game, and that Ctrl-C stops it, since the proofs start at `App.press` and `App.tick`.
-- The screen and its wording, including that each landmark has its own words and distance under it, that a picked sound's cost or refusal is shown, that a verdict's costs add up to the grip that he lost, and that the terminal is put back afterward.
+- The screen and its wording, including that each landmark has its own words and distance under it, that a picked sound's cost or refusal is shown, that a verdict's costs add up to the grip that he lost, that a flight doesn't show its berry early, what's said of a side trip that's won, lost or missed, the score and its remark, and that the terminal is put back afterward.
 
 The proofs take the tables of sounds, words and landmarks as given. The pronunciations in src/word.stet were written by hand, and haven't been checked against a dictionary.

@@ -26,7 +26,7 @@ pub type Stage =
 // What's in front of the game, and takes its keys.
 pub type Cover = rules | quit_question
 
-// Why the last direction wasn't said, or the last berry eaten.
+// Why he just refused to say a direction, or to eat a berry.
 pub type Notice = unknown_word(Text) | refused(Refusal) | refused_meal(MealRefusal)
 
 pub type App {
