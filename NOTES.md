@@ -1,24 +1,27 @@
 # Notes
 
 ## Open questions about the spec
-None.
+- **Should he be too hoarse for the only way on?** The ticket refuses every line with a hoarse word, and keeps every landscape. But on seed 10, *shrill* finishes leg 8, and no other word reaches leg 9's landmark with his mouth shut, so with 1 grip he could never get home. Some side trips have the same trouble. Rules 4, 12 and 15 outrank the ticket, so rule 16 has an exception. It goes by the landmark's own words, since he can't be expected to guess one that's out of view. Its price is that, on such a side trip, picking a sound shows whether it would win. The other cure is to change those seeds' landscapes.
 
 ## Rules that must always hold
 1. The geese go by the mumble alone. They don't know which words I typed, or where I want to go.
 2. They fly to the visible landmark that matches the mumble best. A tie goes to the nearer landmark.
 3. The same words over the same landscape give the same result. A weaker grip blurs no less.
-4. Every leg's landmark has a true description that gets me there with my mouth shut.
+4. Every leg's landmark has a true description that gets me there with my mouth shut, and that I'm not too hoarse to say.
 5. Opening my mouth makes just one sound clear, and always costs grip.
 6. I lose grip only by opening my mouth or by a wrong turn, and never by a line that's refused.
 7. The words on the line are the words that I say, and within a journey only saying them, eating and Tab change my grip or my place.
 8. Laying out a journey always finishes.
-9. Any word in the vocabulary is said, in view or not, even if it was a typing mistake.
+9. Any word in the vocabulary is said, in view or not, even if it was a typing mistake or is mumbled like a hoarse word, unless I'm too hoarse for that very word.
 10. Enter can't leave a verdict in the half second after it came up by itself. At any other time, it moves on.
 11. A verdict never says that I lost more grip than I did.
-12. No side trip can be won with my mouth shut, and each can be won with one clear sound. So every journey can be flown home with all seven berries.
+12. No side trip can be won with my mouth shut, and each can be won with one of its own words and one clear sound, however hoarse I am. So every journey can be flown home with all seven berries.
 13. My berries are those that I won, one at most from each side trip, less those that I ate.
 14. Grip comes back only by eating at a camp, and never passes 8.
 15. No leg can be skipped, and I can always get home without a side trip.
+16. A line is refused if it has a word that finished the last leg, with one exception. A *way* is a line of the marked landmark's own words that gets there, with my mouth shut on a leg, or with one clear sound on a side trip. If every way has a hoarse word, I can still say those ways, though no other line with that word.
+17. I'm only ever too hoarse for a word that finished the last leg of this journey.
+18. A line that I'm too hoarse for costs nothing, and changes neither my berries nor my place.
 
 ## Other rules that a player would notice
 - The marked landmark is always the farthest, so a tie is always a wrong turn.
@@ -40,6 +43,7 @@ None.
 - On those six, at most a third of the ways to pick one of the marked landmark's words and one clear sound get there.
 - A refused line doesn't use up a side trip's try. Passing one up empties the line, and takes away any complaint.
 - A side trip's verdict offers no free word. After a wrong turn it names a word and a sound that would have worked, and so does the ending if he fell there. If the word has that sound twice, it says which.
+- What a verdict or an ending says would have worked, or would have been free, is never a line that he was too hoarse for.
 - When he misses a side trip for having 1 grip, the verdict before it says that he's too weak. It isn't offered later.
 - He stays at a camp until Tab, even with nothing left to eat. A berry eaten with 7 grip is used up, and gives 1.
 - An e that he refuses says why, until he flies on. If he has no berry and also 8 grip, it says that he has no berry.
