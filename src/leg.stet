@@ -10,7 +10,8 @@ pub type Leg {
   // One description that works with his mouth shut. There may be others.
   pub readonly safe_words: List<Word>,
 }
-  claim @safe_words.size > 0 and every word in @safe_words { @landscape.target.words().has(word) }
+  claim 1 <= @safe_words.size <= 2
+  claim every word in @safe_words { @landscape.target.words().has(word) }
   claim every decoy in @landscape.decoys { tells_apart(@safe_words, @landscape.target, decoy) }
   claim @landscape.has_no_look_alike()
 
@@ -22,7 +23,7 @@ pub spec fn tells_apart(words: [Word], target: Landmark, decoy: Landmark) -> Boo
 
 // Starts with the target alone in the landscape.
 pub fn Leg.new(target: Landmark, safe_words: [Word]) -> Leg {
-  require safe_words.size > 0, safe_words.all(word => target.words().has(word))
+  require 1 <= safe_words.size <= 2, safe_words.all(word => target.words().has(word))
   claim result.landscape.target == target
     and result.safe_words == safe_words
     and result.landscape.decoys.is_empty()
@@ -46,6 +47,29 @@ pub fn Leg.add_decoy(edit self, decoy: Landmark) -> Bool {
 
 // How many words he has the breath for.
 pub fn Leg.breath(self) -> Size { @safe_words.size }
+
+// Whether it's a true description that he has the breath for, and gets there with his mouth shut.
+pub spec fn Leg.is_way(self, phrase: Phrase) -> Bool {
+  is_description(phrase, @landscape.target, @safe_words.size) and @landscape.is_solved_by(phrase)
+}
+
+spec fn is_description(phrase: Phrase, landmark: Landmark, breath: Int) -> Bool {
+  phrase.clear is none
+    and 1 <= phrase.words.size <= breath
+    and every word in phrase.words { landmark.words().has(word) }
+}
+
+pub fn Leg.ways(self) -> List<Phrase> {
+  claim every phrase: Phrase { result.has(phrase) == @is_way(phrase) }
+
+  words = @landscape.target.words()
+  var descriptions = words.map(word => Phrase { words: [word] })
+  if @breath() == 2 {
+    descriptions += words.flat_map(first => words.map(second => Phrase { words: [first, second] }))
+  }
+
+  descriptions.filter(phrase => @landscape.is_solved_by(phrase))
+}
 
 pub proof fn safe_words_get_there(leg: Leg, phrase: Phrase) {
   require phrase.words == leg.safe_words, phrase.clear is none

@@ -27,3 +27,20 @@ test "decoys stay in the order that they were added, and the nearest wins a tie"
   expect leg.landscape.view() == [near, far, boat]
   expect leg.landscape.destination(Phrase { words: [each(Word.boat, :goat, :toad)] }) == 0
 }
+
+test "the ways are the target's own words that get there, in any order that he has breath for" {
+  has_two_words = each(false, true)
+  var leg = Leg.new(boat, if has_two_words { [:ship, :red] } else { [:punt] })
+  for thing in [landmark.Thing.goat, :lake, :sheep] {
+    _ = leg.add_decoy(Landmark { ..boat, thing })
+  }
+
+  lines = leg.ways().map(way => way.words.map(word => word.name).join(" "))
+  if has_two_words {
+    // Ship is alone, doubled, or on either side of one of the other six words.
+    expect Set.of(lines).count(line => line.contains("ship")) == 14
+    expect lines.filter(line => not line.contains("ship")) == ["boat punt", "punt boat"]
+  } else {
+    expect lines == ["punt"]
+  }
+}

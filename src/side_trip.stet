@@ -24,7 +24,7 @@ pub spec fn is_clear_way(phrase: Phrase, landmark: Landmark) -> Bool {
 
 // Every way to pick one of the landmark's words and one clear sound.
 pub fn clear_ways(landmark: Landmark) -> List<Phrase> {
-  claim every phrase in result { is_clear_way(phrase, landmark) }
+  claim every phrase: Phrase { result.has(phrase) == is_clear_way(phrase, landmark) }
 
   var ways = List<Phrase>()
   for word in landmark.words() {
@@ -44,4 +44,15 @@ pub fn SideTrip.of(landscape: Landscape) -> SideTrip? {
   if Word.all.any(word => landscape.is_solved_by(Phrase { words: [word] })) { return none }
   answer = try clear_ways(landscape.target).first_where(way => landscape.is_solved_by(way))
   SideTrip { landscape, answer }
+}
+
+// Whether it wins the berry with one of the target's own words.
+pub spec fn SideTrip.is_way(self, phrase: Phrase) -> Bool {
+  is_clear_way(phrase, @landscape.target) and @landscape.is_solved_by(phrase)
+}
+
+pub fn SideTrip.ways(self) -> List<Phrase> {
+  claim every phrase: Phrase { result.has(phrase) == @is_way(phrase) }
+
+  clear_ways(@landscape.target).filter(phrase => @landscape.is_solved_by(phrase))
 }

@@ -26,3 +26,9 @@ test "each sound of each of a landmark's words is one way to open his mouth" {
     == "Temg gEmg geNg gemT Kemg gAmg geMg gemP Reg wEg weD Roosh wOHsh wooZ "
       + "Hug shOg shuT Dwi gRi gwEYE"
 }
+
+test "the ways are the clear sounds that win the berry" {
+  trip = SideTrip.of(duck_behind([dog, hill])) else panic("it needs a clear sound")
+  expect trip.ways().map(way => way.mumble().spelling()).join(" ")
+    == "gUg guK Dweg gwAYg gweK Wig wEYEg Kwim gwiM Koowg CHiw"
+}
