@@ -4,6 +4,7 @@ import ./leg { Leg }
 import ./route
 import ./side_trip { SideTrip }
 import ./speech { Phrase }
+import ./word { Word }
 
 pub const full_grip = 8
 pub const clear_sound_cost = 1
@@ -18,6 +19,8 @@ pub type Journey {
   pub readonly grip: Size = full_grip,
   pub readonly berries: Size = 0,
   pub readonly has_turned_wrong: Bool = false,
+  // The words that finished the last leg.
+  pub readonly hoarse_words: List<Word> = [],
 }
   claim @legs.size == 12 and @side_trips.size == 7
   claim @legs_done <= @legs.size and @grip <= full_grip
@@ -34,8 +37,10 @@ pub type Journey {
   }
   // Only eating brings grip back, or takes a berry away.
   claim every pub method except [eat] { @grip <= old @grip and @berries >= old @berries }
-  // Only a direction can finish a leg.
-  claim every pub method except [say] { @legs_done == old @legs_done }
+  // Only a direction can finish a leg, make him hoarse or cure him.
+  claim every pub method except [say] {
+    @legs_done == old @legs_done and @hoarse_words == old @hoarse_words
+  }
 
 // He's on the next leg, or at a stop on the way to it. If he has fallen, it's where he fell.
 pub type Place = leg | side_trip(SideTrip) | camp
@@ -55,6 +60,8 @@ pub data Turn {
   // A position in the landscape's view.
   destination: Size,
   is_right: Bool,
+  // One way that he could have got there.
+  answer: Phrase,
   // Whether it brought him to a side trip that he's too weak for.
   misses_side_trip: Bool = false,
 }
@@ -73,6 +80,7 @@ pub spec fn is_setting_out(journey: Journey) -> Bool {
     and journey.grip == 8
     and journey.berries == 0
     and not journey.has_turned_wrong
+    and journey.hoarse_words.is_empty()
 }
 
 spec fn has_same_route(before: Journey, after: Journey) -> Bool {
@@ -122,6 +130,53 @@ pub fn Place.breath(self, leg: Leg) -> Size {
   if self is :side_trip(_) { side_trip.breath } else { leg.breath() }
 }
 
+spec fn Place.is_way(self, leg: Leg, phrase: Phrase) -> Bool {
+  if self is :side_trip(trip) { trip.is_way(phrase) } else { leg.is_way(phrase) }
+}
+
+pub spec fn has_hoarse_word(journey: Journey, words: [Word]) -> Bool {
+  any word in words { journey.hoarse_words.has(word) }
+}
+
+// A hoarse word closes a way, unless that would close them all.
+pub spec fn is_open_way(journey: Journey, phrase: Phrase) -> Bool {
+  leg = journey.legs.get(journey.legs_done) else return false
+  has_fresh_way = any other: Phrase {
+    journey.place.is_way(leg, other) and not has_hoarse_word(journey, other.words)
+  }
+
+  journey.place.is_way(leg, phrase)
+    and not (has_fresh_way and has_hoarse_word(journey, phrase.words))
+}
+
+fn Journey.first_hoarse_word(self, phrase: Phrase) -> Word? {
+  phrase.words.first_where(word => @hoarse_words.has(word))
+}
+
+fn Journey.open_ways(self) -> List<Phrase> {
+  require @legs_done < @legs.size
+  claim not result.is_empty()
+  claim every phrase: Phrase { result.has(phrase) == is_open_way(self, phrase) }
+
+  ways = if @place is :side_trip(trip) { trip.ways() } else { @leg().ways() }
+  fresh = ways.filter(way => @first_hoarse_word(way) is none)
+  if fresh.is_empty() { ways } else { fresh }
+}
+
+// One way that he isn't too hoarse for. If it can be, it's the one that came with the landscape.
+pub fn Journey.answer(self) -> Phrase {
+  require @legs_done < @legs.size
+  claim is_open_way(self, result)
+
+  planned = if @place is :side_trip(trip) {
+    trip.answer
+  } else {
+    Phrase { words: @leg().safe_words }
+  }
+
+  if @first_hoarse_word(planned) is none { planned } else { @open_ways()[0] }
+}
+
 fn can_open_mouth(grip: Size) -> Bool { grip > clear_sound_cost }
 
 // Why he won't say this, if he won't.
@@ -153,12 +208,14 @@ pub spec fn is_after_turn(before: Journey, turn: Turn, after: Journey) -> Bool {
     and turn.place == before.place
     and turn.destination == landscape.destination(turn.phrase)
     and turn.is_right == (turn.destination == landscape.target_position())
+    and is_open_way(before, turn.answer)
     and turn.misses_side_trip == (is_trip_due and after.grip == 1)
     and has_same_route(before, after)
     and after.grip == before.grip - cost
     and after.legs_done == before.legs_done + (if finishes_leg { 1 } else { 0 })
     and after.berries == before.berries + (if wins_berry { 1 } else { 0 })
     and after.has_turned_wrong == (before.has_turned_wrong or not turn.is_right)
+    and after.hoarse_words == (if finishes_leg { turn.phrase.words } else { before.hoarse_words })
     and if finishes_leg {
       is_at_end_of_leg(after)
     } else if after.grip == 0 {
@@ -218,7 +275,14 @@ pub fn Journey.say(edit self, phrase: Phrase) -> Turn {
   destination = landscape.destination(phrase)
   is_right = destination == landscape.target_position()
   prove if phrase.words is [word] and not is_mouth_open { phrase == Phrase { words: [word] } }
-  var turn = Turn { leg_index: @legs_done, place: @place, phrase, destination, is_right }
+  var turn = Turn {
+    leg_index: @legs_done,
+    place: @place,
+    phrase,
+    destination,
+    is_right,
+    answer: @answer(),
+  }
 
   if phrase.clear is not none { @grip -= clear_sound_cost }
   if not is_right {
@@ -230,6 +294,7 @@ pub fn Journey.say(edit self, phrase: Phrase) -> Turn {
     @place = :leg
   } else {
     @legs_done += 1
+    @hoarse_words = phrase.words
     if route.legs_before_side_trips.find(@legs_done) is some(index) {
       turn.misses_side_trip = not can_open_mouth(@grip)
       if not turn.misses_side_trip { @place = :side_trip(@side_trips[index]) }
@@ -255,6 +320,7 @@ pub spec fn is_after_meal(before: Journey, after: Journey) -> Bool {
     and after.legs_done == before.legs_done
     and after.place is :camp
     and after.has_turned_wrong == before.has_turned_wrong
+    and after.hoarse_words == before.hoarse_words
 }
 
 pub fn Journey.eat(edit self) {
@@ -275,6 +341,7 @@ pub spec fn is_after_flying_on(before: Journey, after: Journey) -> Bool {
     and after.grip == before.grip
     and after.berries == before.berries
     and after.has_turned_wrong == before.has_turned_wrong
+    and after.hoarse_words == before.hoarse_words
 }
 
 // Leaves any stop that he's at, for the next leg.

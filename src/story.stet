@@ -5,7 +5,7 @@ import ./journey {
   Journey, Place, Turn, clear_sound_cost, full_grip, grip_per_berry, wrong_turn_cost,
 }
 import ./leg { Leg }
-import ./side_trip { SideTrip }
+import ./speech { Phrase }
 import ./word { Word }
 
 // A heading, and up to four lines that each fit the screen.
@@ -74,7 +74,7 @@ pub fn verdict(leg: Leg, turn: Turn, grip_left: Size) -> Passage {
     if turn.place is :side_trip(_) {
       lines[0].add(" {cost}")  // This leaves a row for the berry.
     } else {
-      advice = if turn.is_right { " {quoted(leg.safe_words)} would have been free." } else { "" }
+      advice = if turn.is_right { " {quoted(turn.answer.words)} would have been free." } else { "" }
       lines.push(cost + advice)
     }
   }
@@ -86,8 +86,8 @@ pub fn verdict(leg: Leg, turn: Turn, grip_left: Size) -> Passage {
     lines.push("{reason} The swerve back costs {cost} grip.")
   }
 
-  if turn.place is :side_trip(trip) {
-    lines.push(if turn.is_right { "He wins a berry!" } else { hint(trip) })
+  if turn.place is :side_trip(_) {
+    lines.push(if turn.is_right { "He wins a berry!" } else { hint(turn.answer) })
   }
 
   if turn.misses_side_trip {
@@ -97,10 +97,10 @@ pub fn verdict(leg: Leg, turn: Turn, grip_left: Size) -> Passage {
   Passage { heading: if turn.is_right { "Honk! Right on course" } else { "Wrong turn!" }, lines }
 }
 
-fn hint(trip: SideTrip) -> Text {
-  spot = trip.answer.clear else panic("a side trip's answer has a clear sound")
-  sound = sound_name(trip.answer.words[spot.word], spot.sound)
-  "{quoted(trip.answer.words)} with its {sound} clear would have won the berry."
+fn hint(answer: Phrase) -> Text {
+  spot = answer.clear else panic("a side trip's answer has a clear sound")
+  sound = sound_name(answer.words[spot.word], spot.sound)
+  "{quoted(answer.words)} with its {sound} clear would have won the berry."
 }
 
 // A few words, such as tent, have the same sound twice.
@@ -122,10 +122,11 @@ pub const camp = Passage {
 
 pub fn ending(journey: Journey) -> Passage {
   if journey.status() is :fallen {
-    advice = if journey.place is :side_trip(trip) {
-      hint(trip)
+    answer = journey.answer()
+    advice = if journey.place is :side_trip(_) {
+      hint(answer)
     } else {
-      "{quoted(journey.leg().safe_words)} would have done it, as he now says very clearly."
+      "{quoted(answer.words)} would have done it, as he now says very clearly."
     }
 
     return Passage {

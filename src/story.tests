@@ -1,6 +1,7 @@
 import ./landmark { Landmark }
 import ./route
-import ./speech { Phrase, Spot }
+import ./side_trip { SideTrip }
+import ./speech { Spot }
 
 const side_trips: List<SideTrip> = route.plan_side_trips(1)
 
@@ -33,6 +34,7 @@ test "a side trip's verdict fits too, whatever he says" {
         phrase,
         destination: trip.landscape.destination(phrase),
         is_right: trip.landscape.is_solved_by(phrase),
+        answer: phrase,  // Any word and sound may turn up in a hint.
       }
 
       lines = verdict(leg, turn, 0).lines

@@ -647,3 +647,39 @@ test "a wrong turn is a slip, even after he has eaten his way back to 8 grip" {
   expect home.contains("8 of 8 grip") and home.contains("remarkably well spoken")
   expect not home.contains("Not one slip")
 }
+
+// Flies a seed, finishes this leg by this line, and goes on from its verdict.
+fn after_finishing(seed: Int, leg_number: Size, line: Str) -> Player {
+  var player = Player.new(seed)
+  player.fly_to_leg(leg_number)
+  _ = player.press("{line}\r\r\r")
+  expect player.app.journey.legs_done == leg_number
+  player
+}
+
+test "the words that would have been free are ones that he wasn't too hoarse for" {
+  var player = after_finishing(1, 11, "jade bell")
+  _ = player.press("\t")
+  expect player.app.journey.leg().safe_words == [:wet, :jade]
+  var other = Player { app: player.app, session: ui.Session.new((80, 24)) }
+  expect player.press("pond damp{right}\r\r").contains("“pond damp” would have been free")
+  screen = other.press("pond damp\r\r")
+  expect screen.contains("Right on course") and screen.contains("Grip 8")
+}
+
+test "so are the words that would have saved him from a fall" {
+  var player = after_finishing(1, 11, "jade bell")
+  _ = player.press("\t")
+  expect player.press("lake\r\r\r".repeat(4)).contains("“pond damp” would have done it")
+}
+
+test "so is the word that would have won a berry, in the verdict and in the ending" {
+  var player = Player.new(5)
+  player.fly_to_leg(11)
+  _ = player.press("goat\r\r\r".repeat(3) + "hot rose\r\r\r")
+  expect player.app.journey.place is :side_trip(trip) and trip.answer.words == [:hot]
+  hint = "“dry” with its “d” clear would have won the berry."
+  expect player.press("dry\r\r").contains(hint)
+  ending = player.press("\r")
+  expect ending.contains("He let go") and ending.contains(hint)
+}
