@@ -4,7 +4,7 @@ import extra/tui { Key }
 import ./draft { Draft, UnknownWord, is_after_backspace, is_after_char, is_well_spelled, spells }
 import ./journey {
   Journey, MealRefusal, Refusal, Turn, is_after_flying_on, is_after_meal, is_after_turn,
-  is_setting_out,
+  is_setting_out, is_too_hoarse,
 }
 import ./route
 
@@ -71,12 +71,13 @@ spec fn is_at_start(app: App) -> Bool {
     and is_setting_out(app.journey)
 }
 
-// Whether he knows every word on the line, and has the breath and the grip to say it.
+// Whether he knows every word on the line, and has the breath, the grip and the voice to say it.
 spec fn can_say(draft: Draft, journey: Journey) -> Bool {
   leg = journey.legs.get(journey.legs_done) else return false
   is_well_spelled(draft.text)
     and 1 <= draft.text.word_list().size <= journey.place.breath(leg)
     and (draft.clear is none or journey.grip > 1)
+    and not is_too_hoarse(journey, draft.preview())
 }
 
 // Why Enter would refuse the line as it stands, if it would.
@@ -136,12 +137,12 @@ pub fn App.press(edit self, key: Key, now: Duration) {
     else => @draft == before.draft
   }
 
-  // The player is never stuck: typing the safe words gets him on, for free.
+  // The player is never stuck: however hoarse he is, typing the answer gets him on, for free.
   claim if key is :enter
       and is_typing
       and before.journey.place is :leg
       and before.draft.clear is none
-      and spells(before.draft.text, before.journey.leg().safe_words) {
+      and spells(before.draft.text, before.journey.answer().words) {
     @journey.legs_done == before.journey.legs_done + 1 and @journey.grip == before.journey.grip
   }
 

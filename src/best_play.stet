@@ -1,7 +1,6 @@
 // Two ways to fly a whole journey. The game doesn't use them. Their claims show that every journey
 // can be won, and slow/every_seed.stet runs them.
 import ./journey { Journey, is_setting_out, side_trips_behind }
-import ./speech { Phrase }
 
 pub fn fly_straight_home(edit journey: Journey) {
   proved require is_setting_out(journey)
@@ -25,11 +24,11 @@ pub fn win_every_berry(edit journey: Journey) {
     invariant journey.berries == side_trips_behind(journey) and journey.grip == 8 - journey.berries
 
     fly_next_leg(edit journey)
-    if journey.place is :side_trip(trip) { _ = journey.say(copy trip.answer) }
+    if journey.place is :side_trip(_) { _ = journey.say(journey.answer()) }
   }
 }
 
 fn fly_next_leg(edit journey: Journey) {
   journey.fly_on()
-  _ = journey.say(Phrase { words: journey.leg().safe_words })
+  _ = journey.say(journey.answer())
 }

@@ -47,7 +47,7 @@ pub type Place = leg | side_trip(SideTrip) | camp
 
 pub type Status = flying | home | fallen
 
-pub type Refusal = silent | out_of_breath | last_grip
+pub type Refusal = silent | out_of_breath | last_grip | hoarse(Word)
 
 pub type MealRefusal = no_berry | full_grip
 
@@ -179,13 +179,24 @@ pub fn Journey.answer(self) -> Phrase {
 
 fn can_open_mouth(grip: Size) -> Bool { grip > clear_sound_cost }
 
+pub spec fn is_too_hoarse(journey: Journey, phrase: Phrase) -> Bool {
+  has_hoarse_word(journey, phrase.words) and not is_open_way(journey, phrase)
+}
+
 // Why he won't say this, if he won't.
 pub fn Journey.refusal(self, phrase: Phrase) -> Refusal? {
   require @status() is :flying
+  claim if result is some(:hoarse(word)) {
+    phrase.words.first_where(said => @hoarse_words.has(said)) == word
+  }
 
   if phrase.words.is_empty() { return :silent }
   if phrase.words.size > @place.breath(@leg()) { return :out_of_breath }
   if phrase.clear is not none and not can_open_mouth(@grip) { return :last_grip }
+  if @first_hoarse_word(phrase) is some(word) and not @open_ways().has(phrase) {
+    return :hoarse(word)
+  }
+
   none
 }
 
@@ -246,7 +257,8 @@ pub fn Journey.say(edit self, phrase: Phrase) -> Turn {
   claim fails
     == (phrase.words.is_empty()
       or phrase.words.size > place.breath(leg)
-      or (is_mouth_open and old @grip == 1))
+      or (is_mouth_open and old @grip == 1)
+      or is_too_hoarse(old self, phrase))
   claim if fails { identical(self, old self) }
   claim has_same_route(old self, self)
   claim if succeeds {
@@ -259,14 +271,14 @@ pub fn Journey.say(edit self, phrase: Phrase) -> Turn {
   // He never falls on the way to the right landmark.
   claim if succeeds and result.is_right { @status() is not :fallen }
 
-  // He's never stuck. However weak his grip, the safe words get him on, and cost nothing.
-  claim if place is :leg and phrase.words == leg.safe_words and not is_mouth_open {
+  // He's never stuck. However weak or hoarse he is, an open way gets him on, and costs nothing.
+  claim if place is :leg and is_open_way(old self, phrase) {
     succeeds and @legs_done == old @legs_done + 1 and @grip == old @grip
   }
 
-  // No berry is won with his mouth shut, and a side trip's answer always wins one.
+  // No berry is won with his mouth shut, and an open way always wins one.
   claim if not is_mouth_open { @berries == old @berries }
-  claim if place is :side_trip(trip) and phrase == trip.answer {
+  claim if place is :side_trip(_) and is_open_way(old self, phrase) {
     succeeds and @berries == old @berries + 1 and @grip == old @grip - 1
   }
 

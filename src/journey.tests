@@ -1,20 +1,25 @@
 import ./speech { Spot }
 
 const boat = Phrase { words: [:boat] }
-const ship = Phrase { words: [:ship] }
 const clear_boat = Phrase { words: [:boat], clear: Spot { word: 0, sound: 0 } }
+const clear_ship = Phrase { ..clear_boat, words: [:ship] }
 
 // The same boat and goat, over and over.
 fn boats() -> Journey {
   Journey.new(List.filled(12, route.plan(1)[0]), route.plan_side_trips(1))
 }
 
-test "the safe words get him home with all of his grip" {
+// Two words for the boat take turns, so that he's never too hoarse.
+fn ship_or_punt(journey: Journey) -> Phrase {
+  Phrase { words: [if journey.legs_done % 2 == 0 { :ship } else { :punt }] }
+}
+
+test "the answers get him home with all of his grip" {
   seed = each(0..5)
   var journey = Journey.new(route.plan(seed), route.plan_side_trips(seed))
   for _ in 0..12 {
     journey.fly_on()
-    expect journey.say(Phrase { words: journey.leg().safe_words }).is_right
+    expect journey.say(journey.answer()).is_right
   }
 
   expect journey.status() == :home and journey.grip == 8
@@ -34,12 +39,13 @@ test "the same wrong words give the same wrong turn, until he falls" {
 test "a clear sound costs grip, and he won't spend the last of it" {
   var journey = boats()
   for grip in reverse 1..8 {
-    expect journey.say(clear_boat).is_right and journey.grip == grip
+    phrase = if grip % 2 == 0 { clear_boat } else { clear_ship }
+    expect journey.say(phrase).is_right and journey.grip == grip
     journey.fly_on()
   }
 
   expect journey.say(clear_boat) fails :last_grip
-  expect journey.say(Phrase { words: [:ship] }).is_right and journey.grip == 1
+  expect journey.say(ship_or_punt(journey)).is_right and journey.grip == 1
   expect not journey.say(boat).is_right and journey.status() == :fallen
 }
 
@@ -60,7 +66,7 @@ test "the side trips come in order, after legs 2, 4, 5, 7, 8, 10 and 11, and eac
   var journey = boats(), legs_before = List<Size>()
   while journey.status() is :flying {
     if journey.place is :camp { journey.fly_on() }
-    _ = journey.say(ship)
+    _ = journey.say(ship_or_punt(journey))
     if journey.place is :side_trip(trip) {
       expect trip == journey.side_trips[legs_before.size]
       expect journey.say(trip.answer).is_right and journey.place is :leg
@@ -80,9 +86,29 @@ test "with 1 grip he misses every side trip" {
   }
 
   for _ in 0..12 {
-    if journey.say(ship).misses_side_trip { missed_after.push(journey.legs_done) }
+    if journey.say(ship_or_punt(journey)).misses_side_trip { missed_after.push(journey.legs_done) }
     expect journey.place is :leg and journey.grip == 1
   }
 
   expect missed_after == [2, 4, 5, 7, 8, 10, 11] and journey.status() == :home
+}
+
+test "whichever way he finishes a leg, he can win its side trip and finish the next leg" {
+  seed = each(7, 10, 21, 54)  // On each of these, some way on needs a hoarse word.
+  var journey = Journey.new(route.plan(seed), route.plan_side_trips(seed))
+  for _ in 0..11 {
+    for way in journey.leg().ways() {
+      var next = copy journey
+      _ = next.say(way) catch :hoarse(_) { continue }
+      if next.place is :side_trip(_) {
+        expect next.say(next.answer()).is_right and next.berries == 1
+      }
+
+      grip = next.grip
+      expect next.say(next.answer()).is_right and next.grip == grip
+    }
+
+    expect journey.say(journey.answer()).is_right
+    journey.fly_on()
+  }
 }

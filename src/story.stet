@@ -54,6 +54,7 @@ pub fn complaint(notice: Notice) -> Text {
     :refused(:silent) => "The geese are waiting. Type a word first."
     :refused(:out_of_breath) => "He hasn't the breath for that many words."
     :refused(:last_grip) => "He'd fall! With so little grip, he has to keep his mouth shut."
+    :refused(:hoarse(word)) => "He's too hoarse to say {quoted([word])} again."
     :refused_meal(:no_berry) => "He has no berry left to eat."
     :refused_meal(:full_grip) => "His grip is already full, so a berry would be wasted."
   }

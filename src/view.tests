@@ -26,9 +26,7 @@ fn Player.press(edit self, keys: Str) -> Text {
   @session.render((edit provider) => with ui.View = edit provider { show(edit app) }).text()
 }
 
-fn Player.safe_words(self) -> Text {
-  @app.journey.leg().safe_words.map(word => word.name).join(" ")
-}
+fn Player.safe_words(self) -> Text { @app.journey.answer().words.map(word => word.name).join(" ") }
 
 // Passes up the side trips on the way.
 fn Player.fly_to_leg(edit self, number: Size) {
@@ -682,4 +680,142 @@ test "so is the word that would have won a berry, in the verdict and in the endi
   expect player.press("dry\r\r").contains(hint)
   ending = player.press("\r")
   expect ending.contains("He let go") and ending.contains(hint)
+}
+
+fn too_hoarse(word: Str) -> Text { "He's too hoarse to say “{word}” again." }
+
+// Types these keys in place of the line, and returns the text on the screen.
+fn Player.retype(edit self, keys: Str) -> Text {
+  @press("\x7f".repeat(@app.draft.text.size) + keys)
+}
+
+fn Player.expect_refused(edit self, keys: Str, complaint: Str) {
+  _ = @retype(keys)
+  before = copy @app
+  expect @press("\r").contains(complaint) and @app.stage is :typing
+  expect @app.draft == before.draft and @app.journey == before.journey
+}
+
+test "he's too hoarse for the word that finished the last leg, with or without a clear sound" {
+  var player = after_finishing(5, 1, "ship")
+  expect not player.press("ship").contains("hoarse")
+  player.expect_refused("ship", too_hoarse("ship"))
+  picked = player.press(right)
+  expect picked.contains(too_hoarse("ship")) and not picked.contains(story.open_mouth_warning)
+  player.expect_refused("ship{right}", too_hoarse("ship"))
+  screen = player.retype("brook\r\r")
+  expect screen.contains("Right on course") and screen.contains("Grip 8")
+}
+
+test "a word that's mumbled alike is still said, and wrong turns neither cure him nor add to it" {
+  var player = after_finishing(5, 1, "ship")
+  for grip in [6, 4] {
+    screen = player.retype("sheep\r\r")
+    expect screen.contains("out came “shig”") and screen.contains("flew to the foul blue well")
+    expect player.press("\r").contains("Grip {grip}")
+    player.expect_refused("ship", too_hoarse("ship"))
+  }
+}
+
+test "a word comes back once he has finished another leg" {
+  var player = after_finishing(5, 1, "rose")
+  player.expect_refused("rose", too_hoarse("rose"))
+  screen = player.retype("brook\r\r\r\tsteer\r\r\rrose\r\r")
+  expect screen.contains("Leg 4 of 12") and screen.contains("Right on course")
+}
+
+test "he stays hoarse through a side trip and a meal, and a side trip's word doesn't count" {
+  var player = at_first_side_trip()
+  player.expect_refused("brook", too_hoarse("brook"))
+  leg = player.retype("duck{left}\r\r\r")
+  expect leg.contains("Leg 3 of 12") and leg.contains("Berries 1  Grip 7")
+  player.expect_refused("brook", too_hoarse("brook"))
+  verdict = player.retype("duck\r\r")
+  expect verdict.contains("flew to the wet green rock") and verdict.contains("Grip 5")
+
+  next = player.press("\rsteer\r\r\re\t")
+  expect next.contains("Leg 4 of 12") and next.contains("Berries 0  Grip 7")
+  player.expect_refused("steer", too_hoarse("steer"))
+}
+
+test "he's too hoarse for both words of a pair, and the first on the line is named" {
+  var player = after_finishing(5, 10, "dog bright")
+  expect player.press("\t").contains("Leg 11 of 12")
+  for (line, word) in [("bright dog", "bright"), ("kid dog", "dog"), ("dog", "dog")] {
+    player.expect_refused(line, too_hoarse(word))
+  }
+
+  expect player.retype("goat rose\r\r").contains("Right on course")
+}
+
+test "a pair that would get there is refused, if there's another without the hoarse word" {
+  var player = Player.new(3)
+  for word in "ship white kirk still hedge white fish gold hot".words() {
+    _ = player.press("{word}\r\r\r\t")
+  }
+
+  expect player.app.journey.leg().landscape.is_solved_by(Phrase { words: [:chick, :hot] })
+  player.expect_refused("chick hot", too_hoarse("hot"))
+  screen = player.retype("chick dry\r\r")
+  expect ["Leg 10 of 12", "Right on course", "Grip 8"].all(words => screen.contains(words))
+}
+
+test "any other reason to refuse a line comes before his hoarseness" {
+  var player = Player.new(5)
+  expect player.press("boat\r\r\r".repeat(3) + "ship{right}\r\r\r").contains("Grip 1")
+  player.expect_refused("ship brok", "doesn't know “brok”")
+  player.expect_refused("ship brook", "hasn't the breath")
+  player.expect_refused("ship{right}", "He'd fall!")
+  player.expect_refused("ship", too_hoarse("ship"))
+}
+
+test "a new journey starts with no hoarse word" {
+  var player = Player.new(5)
+  expect player.fly_to_landing(wins_side_trips: false).contains("Home!")
+  screen = player.press("\rpond\r\r")
+  expect screen.contains("seed 6") and screen.contains("out came “gumg”")
+  expect screen.contains("flew to the wet red boat")
+}
+
+test "he can still say a leg's only way, so with 1 grip he gets home" {
+  // No other word would do on seed 10. On seed 7 one would, but it isn't true of the landmark.
+  (seed, leg_number, word) = each((10, 8, "shrill"), (7, 2, "jade"))
+  var player = Player.new(seed)
+  _ = player.press("boat\r\r\r".repeat(3) + "ship{right}\r\r\r")
+  player.fly_to_leg(leg_number)
+  screen = player.press("{word}\r\r\r{word}\r\r")
+  expect screen.contains("Leg {leg_number + 1} of 12") and screen.contains("Right on course")
+  _ = player.press("\r")
+  player.expect_refused(word, too_hoarse(word))
+  _ = player.retype("")
+  player.fly_to_leg(12)
+  expect player.press("{player.safe_words()}\r\r\r").contains("1 of 8 grip")
+}
+
+test "where every way has a hoarse word, he can say each of them, but no other line with it" {
+  var player = after_finishing(88, 10, "rose coach")
+  _ = player.press("\t")
+  for keys in ["rose", "rose ship", "bright rose{right}"] {
+    player.expect_refused(keys, too_hoarse("rose"))
+  }
+
+  player.expect_refused("coach rose", too_hoarse("coach"))
+  screen = player.retype(each("bright rose", "rose lit") + "\r\r")
+  expect screen.contains("Right on course") and screen.contains("Grip 8")
+}
+
+test "he can still win a berry that only hoarse words reach" {
+  var player = after_finishing(21, 10, "still calm")
+  for keys in ["calm", "calm{left}"] { player.expect_refused(keys, too_hoarse("calm")) }
+  expect player.retype(each("calm{right}", "still{left}")).contains(story.open_mouth_warning)
+  expect player.press("\r\r").contains("Berries 1  Grip 7")
+}
+
+test "a hoarse word can't win a berry that another of the landmark's words would" {
+  var player = after_finishing(5, 11, "hot rose")
+  for arrows in 1..=3 {
+    player.expect_refused("hot{right.repeat(arrows)}", too_hoarse("hot"))
+  }
+
+  expect player.retype("dry{right}\r\r").contains("He wins a berry!")
 }
