@@ -19,15 +19,15 @@ pub const rules = """
   If two fit equally, they take the nearer, and his is always the farthest.
 
   Every leg has a word that nothing else in view sounds like, or in the
-  Highlands a pair. Trying words on the line is free. Pick one sound with
-  ← and →, and he'll open his mouth to say it clearly. That costs {clear_sound_cost} grip.
-  A wrong turn costs {wrong_turn_cost}, and he only has {full_grip}.
+  Highlands a pair. He's too hoarse for the words that finished the last leg,
+  unless the landmark's others can't get there. Trying words on the line is
+  free. Pick one sound with ← and →, and he'll open his mouth to say it
+  clearly. That costs {clear_sound_cost} grip. A wrong turn costs {wrong_turn_cost}, and he only has {full_grip}.
 
   A side trip wins a berry, but only with a clear sound. He gets one try, or
-  Tab passes it up for free. With 1 grip left, he's too weak to go.
-
-  After legs 3, 6 and 9 the geese camp, if he has a berry and needs it. There,
-  e eats one for {grip_per_berry} grip, and Tab flies on. Bring home all the berries you can.
+  Tab passes it up for free. With 1 grip left, he's too weak to go. After
+  legs 3, 6 and 9 the geese camp, if he has a berry and needs it. There, e
+  eats one for {grip_per_berry} grip, and Tab flies on. Bring home all the berries you can.
   """
 
 pub const quit_question = "Give up this journey? Press y to quit, or any other key to fly on."

@@ -269,7 +269,9 @@ test "the rules can be read in full, without losing what was typed" {
   var player = Player.new()
   screen = player.press("boat?")
   expect story.rules.lines().all(line => screen.contains(line))
-  expect ["Every leg has a word", "side trip", "camp"].all(topic => screen.contains(topic))
+  expect ["Every leg has a word", "too hoarse", "side trip", "camp"].all(
+    topic => screen.contains(topic)
+  )
   expect player.press("x").contains("“goog”")
 }
 
