@@ -4,7 +4,7 @@ import extra/tui { Key }
 import ./draft { Draft, UnknownWord, is_after_backspace, is_after_char, is_well_spelled, spells }
 import ./journey {
   Journey, MealRefusal, Refusal, Turn, is_after_flying_on, is_after_meal, is_after_turn,
-  is_setting_out, is_too_hoarse,
+  is_open_way, is_setting_out, is_too_hoarse,
 }
 import ./route
 
@@ -137,12 +137,12 @@ pub fn App.press(edit self, key: Key, now: Duration) {
     else => @draft == before.draft
   }
 
-  // The player is never stuck: however hoarse he is, typing the answer gets him on, for free.
+  // The player is never stuck: however hoarse he is, typing an open way gets him on, for free.
   claim if key is :enter
       and is_typing
       and before.journey.place is :leg
-      and before.draft.clear is none
-      and spells(before.draft.text, before.journey.answer().words) {
+      and is_well_spelled(before.draft.text)
+      and is_open_way(before.journey, before.draft.preview()) {
     @journey.legs_done == before.journey.legs_done + 1 and @journey.grip == before.journey.grip
   }
 

@@ -134,6 +134,13 @@ spec fn Place.is_way(self, leg: Leg, phrase: Phrase) -> Bool {
   if self is :side_trip(trip) { trip.is_way(phrase) } else { leg.is_way(phrase) }
 }
 
+// The way that the landscape was laid out with.
+fn Place.planned_way(self, leg: Leg) -> Phrase {
+  claim @is_way(leg, result)
+
+  if self is :side_trip(trip) { trip.answer } else { Phrase { words: leg.safe_words } }
+}
+
 pub spec fn has_hoarse_word(journey: Journey, words: [Word]) -> Bool {
   any word in words { journey.hoarse_words.has(word) }
 }
@@ -159,21 +166,17 @@ fn Journey.open_ways(self) -> List<Phrase> {
   claim every phrase: Phrase { result.has(phrase) == is_open_way(self, phrase) }
 
   ways = if @place is :side_trip(trip) { trip.ways() } else { @leg().ways() }
+  prove ways.has(@place.planned_way(@leg()))
   fresh = ways.filter(way => @first_hoarse_word(way) is none)
   if fresh.is_empty() { ways } else { fresh }
 }
 
-// One way that he isn't too hoarse for. If it can be, it's the one that came with the landscape.
+// One way that he isn't too hoarse for.
 pub fn Journey.answer(self) -> Phrase {
   require @legs_done < @legs.size
   claim is_open_way(self, result)
 
-  planned = if @place is :side_trip(trip) {
-    trip.answer
-  } else {
-    Phrase { words: @leg().safe_words }
-  }
-
+  planned = @place.planned_way(@leg())
   if @first_hoarse_word(planned) is none { planned } else { @open_ways()[0] }
 }
 

@@ -50,7 +50,8 @@ pub fn Leg.breath(self) -> Size { @safe_words.size }
 
 // Whether it's a true description that he has the breath for, and gets there with his mouth shut.
 pub spec fn Leg.is_way(self, phrase: Phrase) -> Bool {
-  is_description(phrase, @landscape.target, @safe_words.size) and @landscape.is_solved_by(phrase)
+  is_description(phrase, @landscape.target, @safe_words.size)
+    and every decoy in @landscape.decoys { tells_apart(phrase.words, @landscape.target, decoy) }
 }
 
 spec fn is_description(phrase: Phrase, landmark: Landmark, breath: Int) -> Bool {
@@ -62,13 +63,30 @@ spec fn is_description(phrase: Phrase, landmark: Landmark, breath: Int) -> Bool 
 pub fn Leg.ways(self) -> List<Phrase> {
   claim every phrase: Phrase { result.has(phrase) == @is_way(phrase) }
 
-  words = @landscape.target.words()
-  var descriptions = words.map(word => Phrase { words: [word] })
-  if @breath() == 2 {
-    descriptions += words.flat_map(first => words.map(second => Phrase { words: [first, second] }))
+  descriptions(@landscape.target, @breath()).filter(phrase => @landscape.is_solved_by(phrase))
+}
+
+fn descriptions(landmark: Landmark, breath: Size) -> List<Phrase> {
+  proved require 1 <= breath <= 2
+  claim every phrase: Phrase {
+    result.has(phrase) == is_description(phrase, landmark, breath)
   }
 
-  descriptions.filter(phrase => @landscape.is_solved_by(phrase))
+  words = landmark.words()
+  var phrases = List<Phrase>()
+  for at, first in words {
+    invariant every phrase: Phrase {
+      phrases.has(phrase)
+        == (is_description(phrase, landmark, breath) and words[..at].has(phrase.words[0]))
+    }
+
+    phrases.push(Phrase { words: [first] })
+    if breath == 2 {
+      phrases += words.map(second => Phrase { words: [first, second] })
+    }
+  }
+
+  phrases
 }
 
 pub proof fn safe_words_get_there(leg: Leg, phrase: Phrase) {

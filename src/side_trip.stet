@@ -27,8 +27,23 @@ pub fn clear_ways(landmark: Landmark) -> List<Phrase> {
   claim every phrase: Phrase { result.has(phrase) == is_clear_way(phrase, landmark) }
 
   var ways = List<Phrase>()
-  for word in landmark.words() {
+  words = landmark.words()
+  for at, word in words {
+    invariant every phrase in ways { is_clear_way(phrase, landmark) }
+    invariant every phrase: Phrase {
+      if is_clear_way(phrase, landmark) and words[..at].has(phrase.words[0]) { ways.has(phrase) }
+    }
+
+    spec earlier = ways
     for sound in 0..word.sounds.size {
+      invariant every phrase in ways { is_clear_way(phrase, landmark) }
+      invariant every phrase: Phrase {
+        if earlier.has(phrase)
+            or (phrase.words == [word] and phrase.clear is some(spot) and spot.sound < sound) {
+          ways.has(phrase)
+        }
+      }
+
       ways.push(Phrase { words: [word], clear: Spot { word: 0, sound } })
     }
   }
