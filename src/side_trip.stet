@@ -36,7 +36,6 @@ pub fn clear_ways(landmark: Landmark) -> List<Phrase> {
 
     spec earlier = ways
     for sound in 0..word.sounds.size {
-      invariant every phrase in ways { is_clear_way(phrase, landmark) }
       invariant every phrase: Phrase {
         if earlier.has(phrase)
             or (phrase.words == [word] and phrase.clear is some(spot) and spot.sound < sound) {
