@@ -12,6 +12,10 @@ The words for each landmark are written under it. Find one for the » marked « 
 
 He starts with 8 grip, and falls at 0. A clear sound costs 1, and a wrong turn costs 2.
 
+**He's too hoarse** for the word, or both words, that finished the last leg, with or without a clear sound. Enter refuses a line that has one, for free, until he finishes the next leg. That lasts through wrong turns, side trips and camps, and eating doesn't cure it. It goes by the word, so after *ship* he can still say *sheep*.
+
+There's one exception, so that he's never stuck. A *way* is a line of the marked landmark's own words that gets there, with his mouth shut on a leg, or with one clear sound on a side trip. If every way has a hoarse word, he can still say those ways.
+
 **Side trips** follow legs 2, 4, 5, 7, 8, 10 and 11. Each has a berry that no word reaches with his mouth shut, so find one word and one clear sound. He gets one try, or Tab passes it up for free. With 1 grip he's too weak to go.
 
 **Camps** follow legs 3, 6 and 9, if he has a berry and less than 8 grip. There he can eat berries for 2 grip each, up to 8. The score is the berries that he brings home, and all seven take every bit of grip that he can spare.
@@ -39,16 +43,21 @@ Each of these holds unless the program panics.
 
 **The keys**
 - Letters, Space and Backspace edit the line as typed, and each edit shuts his mouth. Until it's said, or Tab passes up its side trip, nothing else changes its text, and only the arrows can pick a clear sound, which is always one on the line.
-- Enter says exactly the words on the line, in order, with the sound that was picked. It's refused just when the line is empty, has an unknown word or too many words, or would spend his last grip on a clear sound. A refused line stays as it was, and costs nothing. But a typing mistake that spells another word, such as *rook* for *brook*, is said like any other.
+- Enter says exactly the words on the line, in order, with the sound that was picked. It's refused just when the line is empty, has an unknown word or too many words, would spend his last grip on a clear sound, or is one that he's too hoarse for. A refused line stays as it was, and costs nothing. But a typing mistake that spells another word, such as *rook* for *brook*, is said like any other.
 - A clear sound and a wrong turn cost what's said above, and no other direction costs anything. He gets one leg further just when the geese reach a leg's target, and he never falls on the way to a target.
 - Tab leaves a camp, or a side trip before he speaks, for the next leg with an empty line. It costs nothing, and skips no leg.
 - At a camp, e or E eats one berry for 2 grip, up to 8. With no berry or with 8 grip, it changes neither. Enter does nothing there.
-- No other key and no amount of waiting changes his grip, his berries, his place or the landscapes. The one exception is Enter after he's home or has fallen, which starts the next seed's journey with 8 grip and no berry.
-- Every leg has a description, made of words that are true of its target, that gets there with his mouth shut. Typing it and pressing Enter works however weak his grip is, and costs none.
+- No other key and no amount of waiting changes his grip, his berries, his place or the landscapes. The one exception is Enter after he's home or has fallen, which starts the next seed's journey with 8 grip, no berry and no hoarse word.
+- Every leg has a description, made of words that are true of its target, that gets there with his mouth shut and that he isn't too hoarse for. Typing it and pressing Enter works however weak his grip is, and costs none.
 - Any key puts the rules away, and Enter moves on from a flight or an ending.
 - Only Enter leaves a verdict. It does so at any time but the half second after the flight ended by itself, and no key shortens or lengthens that wait.
 - Apart from Ctrl-C or a signal, the game quits just when you answer y to its question, or press Esc at an ending.
 - Handling a key always finishes. Typing and saying a line can't panic, leaving aside an overflow in the geese's sum and the stack that they use to compare two words.
+
+**Hoarse words**
+- They're just the words that finished the last leg of this journey. Nothing else changes them.
+- He's too hoarse for every line that has one, apart from the exception above. Such a line changes nothing about the journey, so a side trip keeps its try. The word that's given as the reason is the first hoarse one on the line.
+- Whichever words finished the last leg, he can say a way to finish the next one, and a way to win any side trip that he's on.
 
 **Side trips, camps and berries**
 - He comes to a side trip or a camp just when it's said above. After one try at a side trip, he's on the next leg or has fallen.
@@ -76,6 +85,6 @@ Each of these holds unless the program panics.
 - That the arrows reach every sound in turn, the preview of a line that has an unknown word, and which reason is given for a refusal.
 - That a flight ends by itself, that ? shows the rules, that Esc asks the question, and that `--seed` is read.
 - That the terminal's keys and the clock reach the game, and that Ctrl-C stops it, since the proofs start at `App.press` and `App.tick`.
-- The screen and its wording, including that each landmark has its own words and distance under it, that a picked sound's cost or refusal is shown, that a verdict's costs add up to the grip that he lost, that a flight doesn't show its berry early, what's said of a side trip that's won, lost or missed, the score and its remark, and that the terminal is put back afterward.
+- The screen and its wording, including that each landmark has its own words and distance under it, that a picked sound's cost or refusal is shown, that a verdict's costs add up to the grip that he lost, that a flight doesn't show its berry early, what's said of a side trip that's won, lost or missed, that a hint shows words that he wasn't too hoarse for, the score and its remark, and that the terminal is put back afterward.
 
 The proofs take the tables of sounds, words and landmarks as given. The pronunciations in src/word.stet were written by hand, and haven't been checked against a dictionary.
