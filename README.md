@@ -75,7 +75,7 @@ Each of these holds unless the program panics.
 - The search panics if none of the 200 drafts for a leg or a side trip passes. It isn't proved that no seed does so.
 
 ## What's only tested
-- That the search doesn't give up, and that no two legs have the same target. The tests try 43 fixed seeds for legs, 23 for side trips, and some generated ones. They check on a sample, for every target, that over a third of a leg's drafts pass, and over a quarter of a side trip's. slow/every_seed.stet flies all 100,000 seeds that a new game can draw. Run it after changing the vocabulary or the search. It takes about half an hour on four cores:
+- That the search doesn't give up, and that no two legs have the same target. The tests try 43 fixed seeds for legs, 23 for side trips, and some generated ones. They check on a sample, for every target, that over a third of a leg's drafts pass, and over a quarter of a side trip's. slow/every_seed.stet flies all 100,000 seeds that a new game can draw. Run it after changing the vocabulary or the search. It takes 30 to 45 minutes on four cores:
 
       stet build slow/every_seed.stet -o tmp/every_seed && tmp/every_seed
 
