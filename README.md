@@ -33,41 +33,49 @@ There's one exception, so that he's never stuck. A *way* is a line of the marked
 When a flight ends by itself, Enter doesn't go on for half a second, so that a late skip can't throw the verdict away.
 
 ## What's proved
-Each of these holds unless the program panics.
+Each of these holds unless the program panics. They're about what the game does with a key. What the screen then shows is only tested.
+
+The *target* is the marked landmark, and the others are *decoys*. A *verdict* is the screen that says where the geese went.
 
 **The geese**
 - Every sound comes out as its group's blur, except the one that he opens his mouth for.
 - Where the geese go depends only on the mumble and the landmarks in view. So the same words, or any that are mumbled alike, give the same result over the same landscape.
-- They choose the landmark with the lowest mismatch, and the nearest of those that tie. Each mumbled word is taken for the landmark's own word that needs the fewest sounds changed, added or dropped, and the mismatch is the sum of those counts. Words that are true of a landmark always fit it perfectly.
-- The view is the decoys, nearest first, and then the target, which no decoy looks just like. They reach the target just when it fits better than every decoy.
+- They choose the landmark that fits best, and the nearest of those that tie. The best fit needs the fewest sounds changed, added or dropped, in all, to turn each mumbled word into one of the landmark's own. Its own words always fit it perfectly.
+- The target is the farthest landmark, and no decoy looks just like it. They reach it just when it fits better than every decoy.
 
 **The keys**
-- Letters, Space and Backspace edit the line as typed, and each edit shuts his mouth. Until it's said, or Tab passes up its side trip, nothing else changes its text, and only the arrows can pick a clear sound, which is always one on the line.
+- Letters, Space and Backspace edit the line as typed, and each edit shuts his mouth. Nothing else changes its text until it's said, or Tab passes up a side trip. Only the arrows can pick a clear sound, and it's always one on the line.
 - Enter says exactly the words on the line, in order, with the sound that was picked. It's refused just when the line is empty, has an unknown word or too many words, would spend his last grip on a clear sound, or is one that he's too hoarse for. A refused line stays as it was, and costs nothing. But a typing mistake that spells another word, such as *rook* for *brook*, is said like any other.
 - A clear sound and a wrong turn cost what's said above, and no other direction costs anything. He gets one leg further just when the geese reach a leg's target, and he never falls on the way to a target.
 - Tab leaves a camp, or a side trip before he speaks, for the next leg with an empty line. It costs nothing, and skips no leg.
 - At a camp, e or E eats one berry for 2 grip, up to 8. With no berry or with 8 grip, it changes neither. Enter does nothing there.
 - No other key and no amount of waiting changes his grip, his berries, his place or the landscapes. The one exception is Enter after he's home or has fallen, which starts the next seed's journey with 8 grip, no berry and no hoarse word.
-- Every leg has a description, made of words that are true of its target, that gets there with his mouth shut and that he isn't too hoarse for. Typing it and pressing Enter works however weak his grip is, and costs none.
-- Any key puts the rules away, and Enter moves on from a flight or an ending.
+- Any plain key puts the rules away, and Enter moves on from a flight or an ending.
 - Only Enter leaves a verdict. It does so at any time but the half second after the flight ended by itself, and no key shortens or lengthens that wait.
 - Apart from Ctrl-C or a signal, the game quits just when you answer y to its question, or press Esc at an ending.
-- Handling a key always finishes. Typing and saying a line can't panic, leaving aside an overflow in the geese's sum and the stack that they use to compare two words.
+- Handling a key always finishes. Typing and saying a line can't panic, unless the geese's count overflows or they run out of stack comparing two words. That doesn't cover drawing the line or its verdict.
 
 **Hoarse words**
 - They're just the words that finished the last leg of this journey. Nothing else changes them.
-- He's too hoarse for every line that has one, apart from the exception above. Such a line changes nothing about the journey, so a side trip keeps its try. The word that's given as the reason is the first hoarse one on the line.
-- Whichever words finished the last leg, he can say a way to finish the next one, and a way to win any side trip that he's on.
+- He's too hoarse for every line that has one, apart from the exception above. Such a line changes nothing about the journey, so a side trip keeps its try.
+- The complaint names the first hoarse word on the line. Finding that word is proved, but passing it on to the screen is only tested.
 
 **Side trips, camps and berries**
-- He comes to a side trip or a camp just when it's said above. After one try at a side trip, he's on the next leg or has fallen.
+- Side trips and camps come just when "Playing" says that they do. After one try at a side trip, he's on the next leg or has fallen.
 - No word in the vocabulary wins a side trip with his mouth shut, and one of its target's own words does with one clear sound. That holds because each is checked as it's laid out (see below).
 - He gains a berry just when the geese reach a side trip's target, so one at most from each, and loses one only by eating it. Only eating brings grip back, and it never passes 8.
+
+**He's never stuck**
+- On every leg, he can say a line of the target's own words that gets there with his mouth shut. It works however weak his grip is, and costs none.
+- On any side trip that he's on, he can say a line that wins the berry.
 - Every journey can be flown home with all seven berries, and also with no side trip at all.
+
+These three rely on the exception for hoarse words, so he may have to repeat a word that finished the last leg. A berry also takes the right clear sound, and it's only tested that the arrows can reach it.
 
 **The route**
 - Laying out a journey always finishes, though it may give up (see below).
-- The journey that's played is the one laid out for its seed. It has twelve legs, from a boat to a lake, each with its country's number of decoys and words of breath. It has seven side trips of three to five landmarks. The first marks a duck, and no two mark the same kind of thing.
+- The journey that's played is the one laid out for its seed. It has twelve legs, from a boat to a lake, each with three to five landmarks and breath for one word or two. That just the last three take a pair is only tested.
+- It has seven side trips of three to five landmarks. The first marks a duck, and no two mark the same kind of thing.
 
 ## What's checked as it runs
 - Each leg is tricky: the target's plain name misleads, and where he has breath for two words, none of the target's works alone. The search checks this of each draft, and it's proved that a leg which passes does mislead the geese, as the fixed first leg does.
