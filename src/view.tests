@@ -821,3 +821,74 @@ test "a hoarse word can't win a berry that another of the landmark's words would
 
   expect player.retype("dry{right}\r\r").contains("He wins a berry!")
 }
+
+// Finishes a leg with each line, and passes up the side trips between them.
+fn after_flying(seed: Int, lines: Str) -> Player {
+  var player = Player.new(seed)
+  for line in lines.split_text(", ") { _ = player.press("\t{line}\r\r\r") }
+  expect player.app.journey.legs_done == lines.count(", ") + 1
+  player
+}
+
+// Says these keys in place of the line, and goes on from the verdict, which it returns.
+fn Player.expect_said(edit self, keys: Str, reaches: Str, grip: Size) -> Text {
+  verdict = @retype("{keys}\r\r")
+  expect verdict.contains("flew to the {reaches}") and verdict.contains("Grip {grip}")
+  _ = @press("\r")
+  verdict
+}
+
+test "he isn't too hoarse for the word that a leg needs, and it makes him hoarse again" {
+  var player = after_flying(44, "ship, gray, pine, dry")
+  expect player.press("").contains("Side trip")
+  player.expect_refused("dry", too_hoarse("dry"))
+
+  expect player.press("\t").contains("Leg 5 of 12")
+  _ = player.expect_said("hot", reaches: "cold gold pig", grip: 6)
+  expect player.press("dry{right}").contains(story.open_mouth_warning)
+  verdict = player.press("\r\r")
+  expect ["out came “Dwi”", "Right on course", "Grip 5"].all(words => verdict.contains(words))
+
+  expect player.press("\r\t").contains("Leg 6 of 12")
+  player.expect_refused("dry", too_hoarse("dry"))
+}
+
+const lines_to_calm_side_trip = "ship, jade, rose, jade, drake, puss, white, calf, rank, calm still"
+
+test "picking a sound of a hoarse word doesn't show whether it would win the berry" {
+  var player = after_flying(21, lines_to_calm_side_trip)
+  _ = player.press("calm")
+  for _ in Word.calm.sounds {
+    screen = player.press(right)
+    expect screen.contains(story.open_mouth_warning) and not screen.contains("hoarse")
+  }
+
+  _ = player.expect_said("calm{left}", reaches: "wet gold cat", grip: 5)
+  expect player.press("").contains("Leg 11 of 12")
+  player.expect_refused("calm hill", too_hoarse("calm"))
+}
+
+test "on a side trip that needs a hoarse word, that word costs what any other would" {
+  (arrow, outcome, score) = each(
+    ("", "flew to the wet gold cat", "Berries 0  Grip 6"),
+    (right, "He wins a berry!", "Berries 1  Grip 7"),
+  )
+  var player = after_flying(21, lines_to_calm_side_trip)
+  verdict = player.press("calm{arrow}\r\r")
+  expect verdict.contains(outcome) and verdict.contains(score)
+  expect player.press("\r").contains("Leg 11 of 12")
+  player.expect_refused("still", too_hoarse("still"))
+}
+
+const lines_to_blond_lake =
+  "ship, shed, gray, damp, kid, brown, chill, damp, rank, well bright, blond chill"
+
+test "on a leg that needs a hoarse word, a wrong guess with one isn't free" {
+  var player = after_flying(508, lines_to_blond_lake)
+  expect player.press("\t").contains("Leg 12 of 12")
+  player.expect_refused("blond chill pond", "hasn't the breath")
+  _ = player.expect_said("lake blond", reaches: "wet gold bull", grip: 6)
+  _ = player.expect_said("pond chill", reaches: "cold green boat", grip: 4)
+  home = player.press("blond chill\r\r\r")
+  expect home.contains("Home!") and home.contains("4 of 8 grip")
+}
