@@ -145,15 +145,19 @@ pub spec fn has_hoarse_word(journey: Journey, words: [Word]) -> Bool {
   any word in words { journey.hoarse_words.has(word) }
 }
 
+// Whether he can get there without a hoarse word.
+spec fn has_fresh_way(journey: Journey) -> Bool {
+  leg = journey.legs.get(journey.legs_done) else return false
+  any way: Phrase {
+    journey.place.is_way(leg, way) and not has_hoarse_word(journey, way.words)
+  }
+}
+
 // A hoarse word closes a way, unless that would close them all.
 pub spec fn is_open_way(journey: Journey, phrase: Phrase) -> Bool {
   leg = journey.legs.get(journey.legs_done) else return false
-  has_fresh_way = any other: Phrase {
-    journey.place.is_way(leg, other) and not has_hoarse_word(journey, other.words)
-  }
-
   journey.place.is_way(leg, phrase)
-    and not (has_fresh_way and has_hoarse_word(journey, phrase.words))
+    and not (has_fresh_way(journey) and has_hoarse_word(journey, phrase.words))
 }
 
 fn Journey.first_hoarse_word(self, phrase: Phrase) -> Word? {
@@ -193,6 +197,9 @@ pub fn Journey.refusal(self, phrase: Phrase) -> Refusal? {
     phrase.words.first_where(said => @hoarse_words.has(said)) == word
   }
 
+  // A player who believes the complaint, and drops every hoarse word, can still get there.
+  claim if result is some(:hoarse(_)) { has_fresh_way(self) }
+
   if phrase.words.is_empty() { return :silent }
   if phrase.words.size > @place.breath(@leg()) { return :out_of_breath }
   if phrase.clear is not none and not can_open_mouth(@grip) { return :last_grip }
@@ -201,6 +208,13 @@ pub fn Journey.refusal(self, phrase: Phrase) -> Refusal? {
   }
 
   none
+}
+
+// If he's too hoarse for one line, he says none that has a hoarse word. So a refusal can't show
+// which of them would get there.
+pub proof fn hoarseness_gives_nothing_away(journey: Journey, refused: Phrase, other: Phrase) {
+  require journey.status() is :flying, has_hoarse_word(journey, other.words)
+  claim if journey.refusal(refused) is some(:hoarse(_)) { journey.refusal(other) is not none }
 }
 
 // All that a direction does: where it leads, whether he gets on, and what it costs.
