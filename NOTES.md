@@ -1,7 +1,7 @@
 # Notes
 
 ## Open questions about the spec
-- **Should he be too hoarse for the only way on?** The ticket refuses every line with a hoarse word, and keeps every landscape. But on seed 10, *shrill* finishes leg 8, and no other word reaches leg 9's landmark with his mouth shut, so with 1 grip he could never get home. Some side trips have the same trouble. Rules 4, 12 and 15 outrank the ticket, so rule 16 has an exception. It goes by the landmark's own words, since he can't be expected to guess one that's out of view. Its price is that, on such a side trip, picking a sound shows whether it would win. The other cure is to change those seeds' landscapes.
+None.
 
 ## Rules that must always hold
 1. The geese go by the mumble alone. They don't know which words I typed, or where I want to go.
@@ -19,9 +19,10 @@
 13. My berries are those that I won, one at most from each side trip, less those that I ate.
 14. Grip comes back only by eating at a camp, and never passes 8.
 15. No leg can be skipped, and I can always get home without a side trip.
-16. A line is refused if it has a word that finished the last leg, with one exception. A *way* is a line of the marked landmark's own words that gets there, with my mouth shut on a leg, or with one clear sound on a side trip. If every way has a hoarse word, I can still say those ways, though no other line with that word.
+16. A line is refused if it has a word that finished the last leg, unless my voice is back. It's back on just the legs and side trips where every way has such a word. A *way* is a line of the marked landmark's own words that gets there, with my mouth shut on a leg, or with one clear sound on a side trip.
 17. I'm only ever too hoarse for a word that finished the last leg of this journey.
 18. A line that I'm too hoarse for costs nothing, and changes neither my berries nor my place.
+19. Over any one landscape, I'm too hoarse for every line that has a hoarse word, or for none. Whether that line would get there makes no difference.
 
 ## Other rules that a player would notice
 - The marked landmark is always the farthest, so a tie is always a wrong turn.

@@ -14,7 +14,7 @@ He starts with 8 grip, and falls at 0. A clear sound costs 1, and a wrong turn c
 
 **He's too hoarse** for the word, or both words, that finished the last leg, with or without a clear sound. Enter refuses a line that has one, for free, until he finishes the next leg. That lasts through wrong turns, side trips and camps, and eating doesn't cure it. It goes by the word, so after *ship* he can still say *sheep*.
 
-There's one exception, so that he's never stuck. A *way* is a line of the marked landmark's own words that gets there, with his mouth shut on a leg, or with one clear sound on a side trip. If every way has a hoarse word, he can still say those ways.
+**His voice is back** on a leg or side trip where every way has a hoarse word, so that he's never stuck. A *way* is a line of the marked landmark's own words that gets there, with his mouth shut on a leg, or with one clear sound on a side trip. No line is refused as hoarse there. Right or wrong, each is said, and costs what any other would. That lasts for the one landscape. After such a side trip he's hoarse for the same words as before, and whatever finishes such a leg makes him hoarse as usual, even a repeated word.
 
 **Side trips** follow legs 2, 4, 5, 7, 8, 10 and 11. Each has a berry that no word reaches with his mouth shut, so find one word and one clear sound. He gets one try, or Tab passes it up for free. With 1 grip he's too weak to go.
 
@@ -57,7 +57,8 @@ The *target* is the marked landmark, and the others are *decoys*. A *verdict* is
 
 **Hoarse words**
 - They're just the words that finished the last leg of this journey. Nothing else changes them.
-- He's too hoarse for every line that has one, apart from the exception above. Such a line changes nothing about the journey, so a side trip keeps its try.
+- His voice is back just where every way has one. There he's too hoarse for no line, and anywhere else for every line that has one. So a refusal never shows whether the line would get there, and he's only called too hoarse where he can get there without a hoarse word.
+- A line that he's too hoarse for changes nothing about the journey, so a side trip keeps its try.
 - The complaint names the first hoarse word on the line. Finding that word is proved, but passing it on to the screen is only tested.
 
 **Side trips, camps and berries**
@@ -70,7 +71,7 @@ The *target* is the marked landmark, and the others are *decoys*. A *verdict* is
 - On any side trip that he's on, he can say a line that wins the berry.
 - Every journey can be flown home with all seven berries, and also with no side trip at all.
 
-These three rely on the exception for hoarse words, so he may have to repeat a word that finished the last leg. A berry also takes the right clear sound, and it's only tested that the arrows can reach it.
+These three rely on his voice coming back, so he may have to repeat a word that finished the last leg. A berry also takes the right clear sound, and it's only tested that the arrows can reach it.
 
 **The route**
 - Laying out a journey always finishes, though it may give up (see below).

@@ -184,10 +184,18 @@ pub fn Journey.answer(self) -> Phrase {
   if @first_hoarse_word(planned) is none { planned } else { @open_ways()[0] }
 }
 
+// Whether every way here has a hoarse word, so that he may repeat any word.
+pub fn Journey.has_voice_back(self) -> Bool {
+  require @legs_done < @legs.size
+  claim result == not has_fresh_way(self)
+
+  @first_hoarse_word(@answer()) is not none
+}
+
 fn can_open_mouth(grip: Size) -> Bool { grip > clear_sound_cost }
 
 pub spec fn is_too_hoarse(journey: Journey, phrase: Phrase) -> Bool {
-  has_hoarse_word(journey, phrase.words) and not is_open_way(journey, phrase)
+  has_hoarse_word(journey, phrase.words) and has_fresh_way(journey)
 }
 
 // Why he won't say this, if he won't.
@@ -203,10 +211,7 @@ pub fn Journey.refusal(self, phrase: Phrase) -> Refusal? {
   if phrase.words.is_empty() { return :silent }
   if phrase.words.size > @place.breath(@leg()) { return :out_of_breath }
   if phrase.clear is not none and not can_open_mouth(@grip) { return :last_grip }
-  if @first_hoarse_word(phrase) is some(word) and not @open_ways().has(phrase) {
-    return :hoarse(word)
-  }
-
+  if @first_hoarse_word(phrase) is some(word) and not @has_voice_back() { return :hoarse(word) }
   none
 }
 

@@ -794,22 +794,22 @@ test "he can still say a leg's only way, so with 1 grip he gets home" {
   expect player.press("{player.safe_words()}\r\r\r").contains("1 of 8 grip")
 }
 
-test "where every way has a hoarse word, he can say each of them, but no other line with it" {
+test "where every way has a hoarse word, he can say each of them, and any other line with it" {
   var player = after_finishing(88, 10, "rose coach")
   _ = player.press("\t")
-  for keys in ["rose", "rose ship", "bright rose{right}"] {
-    player.expect_refused(keys, too_hoarse("rose"))
+  for line in ["rose", "rose ship", "coach rose"] {
+    var other = Player { app: player.app, session: ui.Session.new((80, 24)) }
+    expect other.press("{line}\r\r").contains("He meant “{line}”")
   }
 
-  player.expect_refused("coach rose", too_hoarse("coach"))
+  expect player.press("bright rose{right}").contains(story.open_mouth_warning)
   screen = player.retype(each("bright rose", "rose lit") + "\r\r")
   expect screen.contains("Right on course") and screen.contains("Grip 8")
 }
 
 test "he can still win a berry that only hoarse words reach" {
   var player = after_finishing(21, 10, "still calm")
-  for keys in ["calm", "calm{left}"] { player.expect_refused(keys, too_hoarse("calm")) }
-  expect player.retype(each("calm{right}", "still{left}")).contains(story.open_mouth_warning)
+  expect player.press(each("calm{right}", "still{left}")).contains(story.open_mouth_warning)
   expect player.press("\r\r").contains("Berries 1  Grip 7")
 }
 
