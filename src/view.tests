@@ -892,3 +892,47 @@ test "on a leg that needs a hoarse word, a wrong guess with one isn't free" {
   home = player.press("blond chill\r\r\r")
   expect home.contains("Home!") and home.contains("4 of 8 grip")
 }
+
+// Whether the screen says that his voice is back. It never says just half of that.
+fn shows_voice_back(screen: Str) -> Bool {
+  is_shown = screen.contains("His voice is back here.")
+  expect screen.contains("He may repeat a word.") == is_shown
+  is_shown
+}
+
+test "a leg says that his voice is back before he types, after a wrong turn and beside a cost" {
+  var player = after_flying(44, "ship, gray, pine, dry")
+  expect not shows_voice_back(player.press(""))
+  expect shows_voice_back(player.press("\t"))
+  expect shows_voice_back(player.press("hot\r\r\r"))
+  picked = player.press("dry{right}")
+  expect shows_voice_back(picked) and picked.contains(story.open_mouth_warning)
+  expect not shows_voice_back(player.press("\r\r\r\t"))
+}
+
+test "a side trip says that his voice is back beside its terms, and the next leg doesn't" {
+  var player = after_flying(21, lines_to_calm_side_trip)
+  for keys in ["", "calm{right}", right, right] {
+    screen = player.press(keys)
+    expect shows_voice_back(screen) and story.side_trip_terms.all(line => screen.contains(line))
+  }
+
+  expect not shows_voice_back(player.press(each("\r\r\r", "\t")))
+}
+
+test "a complaint doesn't hide that his voice is back" {
+  var player = after_flying(508, lines_to_blond_lake)
+  expect shows_voice_back(player.press("\t"))
+  screen = player.press("blond chill pond\r")
+  expect shows_voice_back(screen) and screen.contains("hasn't the breath")
+}
+
+test "his voice isn't said to be back before he's hoarse, or where another word would do" {
+  var player = Player.new(5)
+  expect not shows_voice_back(player.press(""))
+  expect not shows_voice_back(player.press("ship\r\r\r"))
+  for keys in ["ship", "ship{right}"] {
+    player.expect_refused(keys, too_hoarse("ship"))
+    expect not shows_voice_back(player.press(""))
+  }
+}
