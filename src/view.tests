@@ -1,6 +1,7 @@
 // These tests play the game through its keys, and read the screen.
 
 import ./landmark { Thing }
+import ./speech { Spot }
 import ./word { Word }
 
 const right = "\x1b[C"
@@ -935,4 +936,97 @@ test "his voice isn't said to be back before he's hoarse, or where another word 
     player.expect_refused(keys, too_hoarse("ship"))
     expect not shows_voice_back(player.press(""))
   }
+}
+
+// A plain model of the ways from where he is, which tries the geese on each of the target's lines.
+fn Player.ways(self) -> List<Phrase> {
+  leg = @app.journey.leg()
+  landscape = @app.journey.place.landscape(leg)
+  words = landscape.target.words()
+  var lines = List<Phrase>()
+  for word in words {
+    if @app.journey.place is :side_trip(_) {
+      for sound in 0..word.sounds.size {
+        lines.push(Phrase { words: [word], clear: Spot { word: 0, sound } })
+      }
+    } else {
+      lines.push(Phrase { words: [word] })
+      if leg.breath() == 2 {
+        lines += words.map(second => Phrase { words: [word, second] })
+      }
+    }
+  }
+
+  lines.filter(line => landscape.is_solved_by(line))
+}
+
+// Checks that nothing is drawn over the geese, the landmarks, or a side trip's berry and terms.
+fn Player.expect_whole_scene(edit self) {
+  place = copy @app.journey.place
+  landscape = copy place.landscape(@app.journey.leg())
+  var picture = Frame.new((width, scene.height))
+  scene.draw_landscape(edit picture, landscape)
+  sky.draw_flyers(edit picture, width / 2, @app.beat)
+  screen = @press("")
+  if place is :side_trip(_) {
+    scene.draw_berry(edit picture, landscape)
+    expect story.side_trip_terms.all(line => screen.contains(line))
+  }
+
+  for row, line in picture.text().lines() {
+    shown = screen.lines()[scene_row + row].char_list()
+    for column, char in line.char_list() { expect char == ' ' or shown[column] == char }
+  }
+}
+
+// Checks the landscape that he's asked about, and returns whether every way has a hoarse word.
+fn Player.expect_voice_shown(edit self, hoarse_words: [Word]) -> Bool {
+  is_back = @ways().all(way => way.words.any(word => hoarse_words.has(word)))
+  word = hoarse_words[0].name
+  picked = if is_back { story.open_mouth_warning } else { too_hoarse(word) }
+  for (keys, message) in [("", ""), ("\r", "Type a word first"), ("{word}{right}", picked)] {
+    screen = @press(keys)
+    expect shows_voice_back(screen) == is_back and screen.contains(message)
+  }
+
+  @expect_whole_scene()
+  expect not shows_voice_back(@press("?")) and shows_voice_back(@press(" ")) == is_back
+  is_back
+}
+
+test "whichever way he came, the screen says that his voice is back just where the model does" {
+  var player = Player.new(each(7, 21, 44, 88, 362, 508)), times_back = 0
+  for _ in 0..11 {
+    for way in player.ways().filter(way => player.app.journey.refusal(way) is none) {
+      var next = Player { app: player.app, session: ui.Session.new((80, 24)) }
+      expect not shows_voice_back(next.press(way.words.map(word => word.name).join(" ") + "\r"))
+      expect not shows_voice_back(next.press("\r"))
+      _ = next.press("\r")
+      if next.app.journey.place is :side_trip(_) {
+        if next.expect_voice_shown(way.words) { times_back += 1 }
+        _ = next.press("\t")
+      }
+
+      if next.expect_voice_shown(way.words) { times_back += 1 }
+    }
+
+    _ = player.press("{player.safe_words()}\r\r\r\t")
+  }
+
+  expect times_back > 0
+}
+
+test "neither a camp before such a leg nor a fall on it says that his voice is back" {
+  var player = after_flying(45, "ship, gray")
+  camp = player.press("duck{left}\r\r\rdamp\r\r\r")
+  expect camp.contains("Camp") and not shows_voice_back(camp)
+  _ = player.press("\t")
+  for _ in 0..4 {
+    expect shows_voice_back(player.press(""))
+    for keys in ["boat\r", "\r"] { expect not shows_voice_back(player.press(keys)) }
+    _ = player.press("\r")
+  }
+
+  ending = player.press("")
+  expect ending.contains("He let go") and not shows_voice_back(ending)
 }
