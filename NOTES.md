@@ -23,6 +23,7 @@ None.
 17. I'm only ever too hoarse for a word that finished the last leg of this journey.
 18. A line that I'm too hoarse for costs nothing, and changes neither my berries nor my place.
 19. Over any one landscape, I'm too hoarse for every line that has a hoarse word, or for none. Whether that line would get there makes no difference.
+20. When I'm asked for a direction, the screen says that my voice is back just when every way there has a hoarse word. It never says so anywhere else.
 
 ## Other rules that a player would notice
 - The marked landmark is always the farthest, so a tie is always a wrong turn.
@@ -38,6 +39,7 @@ None.
 - That wait runs from the end of the flight, even behind the rules or the question, or while the window is too small.
 - Esc asks before it quits, except on the ending's screen.
 - Picking a sound shows what it will cost, or why he won't say the line.
+- The notice that his voice is back neither hides nor is hidden by a cost, a complaint, a landmark or a side trip's terms.
 - Editing the line drops the choice of a clear sound.
 - The first leg is always the boat and the goat, and the last ends at a lake. A new journey after an ending uses the next seed.
 - The first side trip is always the dog, the hill and the duck. The other six depend on the seed alone, and have as many landmarks as their country's legs. No two of the seven mark the same kind of thing, though a leg may mark it too.

@@ -14,7 +14,7 @@ He starts with 8 grip, and falls at 0. A clear sound costs 1, and a wrong turn c
 
 **He's too hoarse** for the word, or both words, that finished the last leg, with or without a clear sound. Enter refuses a line that has one, for free, until he finishes the next leg. That lasts through wrong turns, side trips and camps, and eating doesn't cure it. It goes by the word, so after *ship* he can still say *sheep*.
 
-**His voice is back** on a leg or side trip where every way has a hoarse word, so that he's never stuck. A *way* is a line of the marked landmark's own words that gets there, with his mouth shut on a leg, or with one clear sound on a side trip. No line is refused as hoarse there. Right or wrong, each is said, and costs what any other would. That lasts for the one landscape. After such a side trip he's hoarse for the same words as before, and whatever finishes such a leg makes him hoarse as usual, even a repeated word.
+**His voice is back** on a leg or side trip where every way has a hoarse word, so that he's never stuck. A *way* is a line of the marked landmark's own words that gets there, with his mouth shut on a leg, or with one clear sound on a side trip. Whenever he's asked for a direction there, the screen says "His voice is back here. He may repeat a word." No line is refused as hoarse. Right or wrong, each is said, and costs what any other would. That lasts for the one landscape. After such a side trip he's hoarse for the same words as before, and whatever finishes such a leg makes him hoarse as usual, even a repeated word.
 
 **Side trips** follow legs 2, 4, 5, 7, 8, 10 and 11. Each has a berry that no word reaches with his mouth shut, so find one word and one clear sound. He gets one try, or Tab passes it up for free. With 1 grip he's too weak to go.
 
@@ -94,6 +94,6 @@ These three rely on his voice coming back, so he may have to repeat a word that 
 - That the arrows reach every sound in turn, the preview of a line that has an unknown word, and which reason is given for a refusal.
 - That a flight ends by itself, that ? shows the rules, that Esc asks the question, and that `--seed` is read.
 - That the terminal's keys and the clock reach the game, and that Ctrl-C stops it, since the proofs start at `App.press` and `App.tick`.
-- The screen and its wording, including that each landmark has its own words and distance under it, that a picked sound's cost or refusal is shown, that a verdict's costs add up to the grip that he lost, that a flight doesn't show its berry early, what's said of a side trip that's won, lost or missed, that a hint shows words that he wasn't too hoarse for, the score and its remark, and that the terminal is put back afterward.
+- The screen and its wording, including that each landmark has its own words and distance under it, that a picked sound's cost or refusal is shown, that a verdict's costs add up to the grip that he lost, that a flight doesn't show its berry early, what's said of a side trip that's won, lost or missed, that a hint shows words that he wasn't too hoarse for, that the notice shows just where his voice is back and covers nothing, the score and its remark, and that the terminal is put back afterward.
 
 The proofs take the tables of sounds, words and landmarks as given. The pronunciations in src/word.stet were written by hand, and haven't been checked against a dictionary.

@@ -20,9 +20,10 @@ pub const rules = """
 
   Every leg has a word that nothing else in view sounds like, or in the
   Highlands a pair. He's too hoarse for the words that finished the last leg,
-  unless the landmark's others can't get there. Trying words on the line is
-  free. Pick one sound with ← and →, and he'll open his mouth to say it
-  clearly. That costs {clear_sound_cost} grip. A wrong turn costs {wrong_turn_cost}, and he only has {full_grip}.
+  but where every way needs one, a notice says that he has his voice back,
+  and he may repeat any word there. Trying words on the line is free. Pick
+  one sound with ← and →, and he'll open his mouth to say it clearly. That
+  costs {clear_sound_cost} grip. A wrong turn costs {wrong_turn_cost}, and he only has {full_grip}.
 
   A side trip wins a berry, but only with a clear sound. He gets one try, or
   Tab passes it up for free. With 1 grip left, he's too weak to go. After
@@ -44,6 +45,8 @@ pub const side_trip_terms: [Str; 3] = [
   "It needs a clear sound,",
   "and he gets one try.",
 ]
+
+pub const voice_is_back: [Str; 2] = ["His voice is back here.", "He may repeat a word."]
 
 pub const open_mouth_warning =
   "He will open his mouth for that sound, and lose {clear_sound_cost} grip."

@@ -18,6 +18,9 @@ const panel_row = scene_row + scene.height
 const chart_row = 20
 const keys_row = 23
 
+// The sky to the right of the geese is empty, since a side trip's terms go on their left.
+const voice_column = 56
+
 const plain = Style {}
 const muted = Style { dim: true }
 const blurred = Style { color: :cyan, bold: true }
@@ -105,6 +108,10 @@ fn draw_game(edit page: Frame, app: App) {
       sky.draw_flyers(edit picture, width / 2, app.beat)
       draw_rule(edit page, panel_row, story.task(leg, place), accent)
       draw_draft(edit page, app)
+      if app.journey.has_voice_back() {
+        for row, line in story.voice_is_back { picture.put(voice_column, 1 + row, line, good) }
+      }
+
       keys = "Enter say it   ←→ pick one clear sound"
       if place is :side_trip(_) {
         for row, line in story.side_trip_terms { picture.put(1, 1 + row, line, accent) }

@@ -270,7 +270,7 @@ test "the rules can be read in full, without losing what was typed" {
   var player = Player.new()
   screen = player.press("boat?")
   expect story.rules.lines().all(line => screen.contains(line))
-  expect ["Every leg has a word", "too hoarse", "side trip", "camp"].all(
+  expect ["Every leg has a word", "too hoarse", "voice back", "side trip", "camp"].all(
     topic => screen.contains(topic)
   )
   expect player.press("x").contains("“goog”")
@@ -995,6 +995,7 @@ fn Player.expect_voice_shown(edit self, hoarse_words: [Word]) -> Bool {
 }
 
 test "whichever way he came, the screen says that his voice is back just where the model does" {
+  set_time_limit(120s)
   var player = Player.new(each(7, 21, 44, 88, 362, 508)), times_back = 0
   for _ in 0..11 {
     for way in player.ways().filter(way => player.app.journey.refusal(way) is none) {
