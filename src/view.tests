@@ -1031,3 +1031,28 @@ test "neither a camp before such a leg nor a fall on it says that his voice is b
   ending = player.press("")
   expect ending.contains("He let go") and not shows_voice_back(ending)
 }
+
+test "holding Enter stops at a fall, and Tab starts the next journey" {
+  var player = Player.new(5)
+  _ = player.press("boat\r\r\r".repeat(3) + "boat")
+  for _ in 0..90 {
+    _ = player.press("\r")
+    _ = player.wait(1s / 30)
+  }
+
+  ending = player.press("")
+  expect ["He let go", "seed 5", "Tab new journey"].all(words => ending.contains(words))
+  expect player.press("\t").contains("seed 6")
+}
+
+test "his score stays up through any Enters, and through a Tab that puts away the rules" {
+  var player = after_flying(508, "{lines_to_blond_lake}, blond chill")
+  home = player.press("")
+  expect home.contains("Home!") and not shows_voice_back(home)
+  expect player.press("\r".repeat(20)) == home
+  expect player.press("?\t") == home
+
+  next = player.press("\t")
+  expect next.contains("seed 509") and next.contains("Berries 0  Grip 8")
+  expect next.contains("Send the geese") and not shows_voice_back(next)
+}
