@@ -164,6 +164,12 @@ pub fn App.press(edit self, key: Key, now: Duration) {
     flies_on or @stage == before.stage
   }
 
+  // The key that brings up an ending can't also take it away, however long it's held.
+  claim if before.stage is not :ending and @stage is :ending { key is :enter }
+  claim if before.stage is :ending and key is :enter {
+    identical(self, App { ..before, cover: none })
+  }
+
   // It quits just when the player says yes to the question, or presses Esc at an ending.
   claim before.has_quit
     or @has_quit == match before.cover {
