@@ -24,6 +24,7 @@ None.
 18. A line that I'm too hoarse for costs nothing, and changes neither my berries nor my place.
 19. Over any one landscape, I'm too hoarse for every line that has a hoarse word, or for none. Whether that line would get there makes no difference.
 20. When I'm asked for a direction, the screen says that my voice is back just when every way there has a hoarse word. It never says so anywhere else.
+21. No number of Enters leaves an ending.
 
 ## Other rules that a player would notice
 - The marked landmark is always the farthest, so a tie is always a wrong turn.

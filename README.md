@@ -25,12 +25,12 @@ He starts with 8 grip, and falls at 0. A clear sound costs 1, and a wrong turn c
 | Letters, Space, Backspace | Type a direction |
 | ← → | Pick one sound to say clearly, or none |
 | Enter | Say it, skip the flight, or go on |
-| Tab | Pass up a side trip, or fly on from a camp |
+| Tab | Pass up a side trip, fly on from a camp, or start the next journey at an ending |
 | e | Eat a berry, at a camp |
 | ? | Show the rules |
 | Esc | Quit |
 
-When a flight ends by itself, Enter doesn't go on for half a second, so that a late skip can't throw the verdict away.
+When a flight ends by itself, Enter doesn't go on for half a second, so that a late skip can't throw the verdict away. There's no such wait after a skip, so holding Enter runs through a flight and its verdict. It does nothing at an ending, which stays until you press Tab or quit.
 
 ## What's proved
 Each of these holds unless the program panics. They're about what the game does with a key. What the screen then shows is only tested.
@@ -49,8 +49,9 @@ The *target* is the marked landmark, and the others are *decoys*. A *verdict* is
 - A clear sound and a wrong turn cost what's said above, and no other direction costs anything. He gets one leg further just when the geese reach a leg's target, and he never falls on the way to a target.
 - Tab leaves a camp, or a side trip before he speaks, for the next leg with an empty line. It costs nothing, and skips no leg.
 - At a camp, e or E eats one berry for 2 grip, up to 8. With no berry or with 8 grip, it changes neither. Enter does nothing there.
-- No other key and no amount of waiting changes his grip, his berries, his place or the landscapes. The one exception is Enter after he's home or has fallen, which starts the next seed's journey with 8 grip, no berry and no hoarse word.
-- Any plain key puts the rules away, and Enter moves on from a flight or an ending.
+- No other key and no amount of waiting changes his grip, his berries, his place or the landscapes. The one exception is Tab after he's home or has fallen, which starts the next seed's journey with 8 grip, no berry and no hoarse word.
+- Any plain key puts the rules away, and Enter moves on from a flight.
+- Only Enter brings up an ending, and no number of Enters leaves one.
 - Only Enter leaves a verdict. It does so at any time but the half second after the flight ended by itself, and no key shortens or lengthens that wait.
 - Apart from Ctrl-C or a signal, the game quits just when you answer y to its question, or press Esc at an ending.
 - Handling a key always finishes. Typing and saying a line can't panic, unless the geese's count overflows or they run out of stack comparing two words. That doesn't cover drawing the line or its verdict.

@@ -97,7 +97,7 @@ pub fn App.press(edit self, key: Key, now: Duration) {
   spec eats = key is :char('e' | 'E') and is_camping
   spec flies_on =
     key is :tab and (is_camping or (is_typing and before.journey.place is :side_trip(_)))
-  spec restarts = key is :enter and before.cover is none and before.stage is :ending
+  spec restarts = key is :tab and before.cover is none and before.stage is :ending
   spec is_too_soon = before.stage is :verdict(_, some(arrived_at)) and now - arrived_at < 500ms
 
   claim terminates
@@ -123,7 +123,10 @@ pub fn App.press(edit self, key: Key, now: Duration) {
       and @notice is none
   }
 
-  claim if restarts { @seed == before.seed +% 1 and is_at_start(self) }
+  claim if restarts {
+    @seed == before.seed +% 1 and is_at_start(self) and @stage is :typing and @cover is none
+  }
+
   claim restarts or @seed == before.seed
 
   // No other key, and no line that's refused, changes anything about the journey.
@@ -147,21 +150,20 @@ pub fn App.press(edit self, key: Key, now: Duration) {
   }
 
   // Nor can anything hold him for long between directions. Any key clears a cover, and Enter moves
-  // on, except in the half second after a verdict came up by itself, or at a camp.
+  // on, except in the half second after a verdict came up by itself, or at a camp or an ending.
   claim before.cover is none or @cover is none or @has_quit
   claim if key is :enter and before.cover is none {
     @cover is none and match before.stage {
       :typing => speaks or @stage is :typing
       :flight(turn, _, _) => @stage == :verdict(turn, none)
       :verdict(_, _) => is_too_soon or @stage is :typing | :camp | :ending
-      :camp => identical(self, before)
-      :ending => @stage is :typing
+      :camp | :ending => identical(self, before)
     }
   }
 
   // Nothing else takes a verdict away, or changes how long its wait lasts.
   claim if key is not :enter or before.cover is not none or is_too_soon {
-    flies_on or @stage == before.stage
+    flies_on or restarts or @stage == before.stage
   }
 
   // The key that brings up an ending can't also take it away, however long it's held.
@@ -198,7 +200,7 @@ fn App.play(edit self, key: Key, now: Duration) {
       :tab => @fly_on()
       else => {}
     }
-    :ending => if key is :enter { self = App { ..App.new(@seed +% 1), cover: none } }
+    :ending => if key is :tab { self = App { ..App.new(@seed +% 1), cover: none } }
   }
 }
 

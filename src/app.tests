@@ -2,6 +2,7 @@ fn App.type_in(edit self, keys: Str) {
   for char in keys.chars {
     key: Key = match char {
       '\r' => :enter
+      '\t' => :tab
       '>' => :right
       '#' => :backspace
       else => :char(char)
@@ -44,7 +45,7 @@ test "a flight lasts as long, however long he took to type" {
 
 test "the seed picks the landscapes, and the next journey has the next seed's" {
   expect after("").journey.legs == route.plan(1)
-  expect after("boat\r\r\r".repeat(4) + "\r").journey.legs == route.plan(2)
+  expect after("boat\r\r\r".repeat(4) + "\t").journey.legs == route.plan(2)
 }
 
 test "Esc doesn't ask once the journey is over" {

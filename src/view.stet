@@ -147,7 +147,7 @@ fn draw_game(edit page: Frame, app: App) {
       is_home = app.journey.status() is :home
       sky.draw_ending(edit picture, is_home, app.beat)
       draw_passage(edit page, story.ending(app.journey), is_home)
-      draw_keys(edit page, "Enter new journey")
+      draw_keys(edit page, "Tab new journey")
     }
   }
 

@@ -214,9 +214,9 @@ test "a mistake in typing is explained, and costs nothing" {
 
 test "a perfect journey ends at home, and another can begin" {
   var player = Player.new()
-  for _ in 0..12 { _ = player.press("{player.safe_words()}\r\r\r\t") }
-  expect player.press("").contains("Great Mumbler")
-  screen = player.press("\r")
+  player.fly_to_leg(12)
+  expect player.press("{player.safe_words()}\r\r\r").contains("Great Mumbler")
+  screen = player.press("\t")
   expect screen.contains("Leg 1 of 12") and screen.contains("seed 2")
 }
 
@@ -397,10 +397,15 @@ test "whatever is pressed, only words, eating and Tab change his grip or his pla
     }
 
     meals = if player.app.stage is :camp { pressed.count("e") } else { 0 }
+    restarts = pressed == "\t" and player.app.stage is :ending and player.app.cover is none
+    seed = player.app.seed
     player.session.advance(beat_length)
     screen = player.press(pressed)
     expect screen.contains("Grip") or screen.contains("Press any key")
-    if not pressed.contains("\r") {
+    expect player.app.seed == if restarts { seed + 1 } else { seed }
+    if restarts {
+      expect screen.contains("Leg 1 of 12") and screen.contains("Berries 0  Grip 8")
+    } else if not pressed.contains("\r") {
       eaten = before.berries - player.app.journey.berries
       expect 0 <= eaten <= meals and player.app.journey.grip == min(before.grip + 2 * eaten, 8)
       expect player.app.journey.legs_done == before.legs_done
@@ -609,7 +614,7 @@ test "he can bring all seven berries home, and the next journey starts with none
   home = player.fly_to_landing(wins_side_trips: true)
   expect home.contains("1 of 8 grip") and home.contains("7 of 7 berries")
   expect home.contains("All seven!") and not home.contains("skin of his beak")
-  next = player.press("\r")
+  next = player.press("\t")
   expect next.contains("seed 6") and next.contains("Berries 0  Grip 8")
 }
 
@@ -775,7 +780,7 @@ test "any other reason to refuse a line comes before his hoarseness" {
 test "a new journey starts with no hoarse word" {
   var player = Player.new(5)
   expect player.fly_to_landing(wins_side_trips: false).contains("Home!")
-  screen = player.press("\rpond\r\r")
+  screen = player.press("\tpond\r\r")
   expect screen.contains("seed 6") and screen.contains("out came “gumg”")
   expect screen.contains("flew to the wet red boat")
 }
