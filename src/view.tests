@@ -1061,3 +1061,16 @@ test "his score stays up through any Enters, and through a Tab that puts away th
   expect next.contains("seed 509") and next.contains("Berries 0  Grip 8")
   expect next.contains("Send the geese") and not shows_voice_back(next)
 }
+
+// The line as the screen shows it.
+fn line_shown(screen: Str) -> Text {
+  screen.lines()[panel_row + 1].trim().trim_prefix("He means").trim()
+}
+
+test "the line stops at 64 characters, and what's typed past them is gone" {
+  var player = Player.new(5)
+  expect line_shown(player.press("ship " + "a".repeat(100))) == "ship " + "a".repeat(59)
+  expect line_shown(player.press("\x7f".repeat(60))) == "ship"
+  screen = player.press("\r\r")
+  expect screen.contains("Right on course") and screen.contains("Grip 8")
+}
