@@ -4,6 +4,8 @@ import ./word { Word }
 
 pub type Draft { pub readonly text: Text = "", pub readonly clear: Spot? = none }
   claim every byte in @text.bytes { byte is 'a'..='z' | ' ' }
+  // The screen has room for all of it, and no key takes long to handle.
+  claim @text.size <= 64
   // The clear sound is always one that's on the line.
   claim if @clear is some(spot) { is_on_line(spot, @text) }
 

@@ -1074,3 +1074,15 @@ test "the line stops at 64 characters, and what's typed past them is gone" {
   screen = player.press("\r\r")
   expect screen.contains("Right on course") and screen.contains("Grip 8")
 }
+
+test "whatever is typed, the whole line is in sight, with room for the cursor" (
+  runs: [(u8, u8); 6],
+) {
+  pieces = ["a", "Z", "ship ", " ", "7", "é", "\x7f", right]
+  var player = Player.new()
+  for (piece, count) in runs {
+    screen = player.press(pieces[piece % pieces.size].repeat(count % 100))
+    expect line_shown(screen) == player.app.draft.text.trim()
+    expect draft_column + player.app.draft.text.size < width
+  }
+}
