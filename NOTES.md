@@ -35,6 +35,7 @@ None.
 - Whenever a wrong turn leaves him with no grip, the verdict says "The swerve back costs the last of his grip."
 - With 1 grip left, he refuses to open his mouth.
 - Capitals are typed as small letters. Other characters, extra spaces, pasted text and letters with Ctrl or Alt don't reach the line.
+- A letter or space that's typed on a full line is ignored like a digit, so it takes away a complaint, but not the choice of a clear sound.
 - Ctrl-H is Backspace, since some terminals send it for that key.
 - An Enter in a verdict's wait isn't kept for later, and doesn't lengthen it. ? and Esc work during the wait, and any key, Enter too, puts away the rules or the question.
 - That wait runs from the end of the flight, even behind the rules or the question, or while the window is too small.

@@ -2,6 +2,8 @@
 import ./speech { Phrase, Spot }
 import ./word { Word }
 
+const max_line_size = 64
+
 pub type Draft { pub readonly text: Text = "", pub readonly clear: Spot? = none }
   claim every byte in @text.bytes { byte is 'a'..='z' | ' ' }
   // The screen has room for all of it, and no key takes long to handle.
@@ -31,11 +33,12 @@ spec fn is_on_line(spot: Spot, line: Str) -> Bool {
 
 pub fn Draft.new() -> Draft { Draft {} }
 
-// A letter is added in lower case, and a space only after a word. Other characters are ignored.
+// A letter is added in lower case, and a space only after a word. Other characters are ignored,
+// and so is anything that's typed on a full line.
 pub spec fn is_after_char(before: Draft, char: Char, after: Draft) -> Bool {
   line = before.text.bytes
-  if char is 'a'..='z' | 'A'..='Z'
-      or (char == ' ' and line.size > 0 and line[line.size - 1] != ' ') {
+  starts_word = char == ' ' and line.size > 0 and line[line.size - 1] != ' '
+  if line.size < 64 and (char is 'a'..='z' | 'A'..='Z' or starts_word) {
     after.text.bytes == line + [u8(Int(char)).lower_ascii()] and after.clear is none
   } else {
     after == before
@@ -52,7 +55,7 @@ pub fn Draft.type_char(edit self, char: Char) {
 
   letter = char.lower_ascii()
   starts_word = letter == ' ' and not @text.is_empty() and not @text.ends_with(" ")
-  if letter is 'a'..='z' or starts_word {
+  if @text.size < max_line_size and (letter is 'a'..='z' or starts_word) {
     @text.push_char(letter)
     @clear = none
   }

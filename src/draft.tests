@@ -37,6 +37,13 @@ test "an edit shuts his mouth" {
   expect heard("boat> red") == "goog weg"
 }
 
+test "a full line ignores a letter or a space as it does a digit, and keeps its clear sound" {
+  full = "boat " + "a".repeat(59) + ">"
+  expect typed(full).text.size == 64 and heard(full) == "Boog"
+  expect typed(full + each("b", "B", " ", "7")) == typed(full)
+  expect typed(full + "#b").text.ends_with("ab")
+}
+
 test "what's said is what was previewed" (choices: List<u8>) {
   pieces = ["boat", "ewe", "s", " ", ">", "<", "#"]
   draft = typed(choices.map(choice => pieces[choice % pieces.size]).join(""))

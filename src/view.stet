@@ -207,9 +207,7 @@ fn draw_draft(edit page: Frame, app: App) {
     page.put(3, panel_row + 1 + row, label, muted)
   }
 
-  // A line that's too long scrolls, so that its end stays in sight.
-  line = app.draft.text.last_bytes(width - draft_column - 1)
-  page.put(draft_column, panel_row + 1, line, Style { bold: true })
+  page.put(draft_column, panel_row + 1, app.draft.text, Style { bold: true })
   page.append(" ", Style { reverse: true })
 
   phrase = app.draft.preview()
