@@ -3,8 +3,8 @@
 import extra/tui { Key }
 import ./draft { Draft, UnknownWord, is_after_backspace, is_after_char, is_well_spelled, spells }
 import ./journey {
-  Journey, MealRefusal, Refusal, Turn, is_after_flying_on, is_after_meal, is_after_turn,
-  is_open_way, is_setting_out, is_too_hoarse,
+  Journey, MealRefusal, Refusal, Turn, has_fresh_way, is_after_flying_on, is_after_meal,
+  is_after_turn, is_open_way, is_setting_out, is_too_hoarse,
 }
 import ./route
 
@@ -37,10 +37,13 @@ pub type App {
   pub readonly beat: Size = 0,
   pub readonly draft: Draft = Draft.new(),
   pub readonly notice: Notice? = none,
+  // This is worked out as he's asked for a direction, since it's too slow to do for every frame.
+  pub readonly has_voice_back: Bool,
   pub readonly cover: Cover? = :rules,
   pub readonly has_quit: Bool = false,
 }
   claim suits(@stage, @journey)
+  claim if @stage is :typing { @has_voice_back == not has_fresh_way(@journey) }
   // Nothing that's pressed between directions gets into the next one.
   claim if @stage is not :typing { @draft.text.is_empty() and @draft.clear is none }
   // Only a key can change the journey or the line. Time can't, and nor can a method that's added.
@@ -61,7 +64,8 @@ spec fn suits(stage: Stage, journey: Journey) -> Bool {
 pub fn App.new(seed: Int) -> App {
   claim result.seed == seed and is_at_start(result)
 
-  App { seed, journey: Journey.new(route.plan(seed), route.plan_side_trips(seed)) }
+  journey = Journey.new(route.plan(seed), route.plan_side_trips(seed))
+  App { seed, has_voice_back: journey.has_voice_back(), journey }
 }
 
 // Whether he's setting out, with all of his grip, on the whole route of the app's seed.
@@ -221,6 +225,7 @@ pub fn App.tick(edit self, now: Duration) {
 fn App.begin(edit self, take stage: Stage) {
   proved require @stage is not :typing and suits(stage, @journey)
 
+  if stage is :typing { @has_voice_back = @journey.has_voice_back() }
   @stage = stage
   @beat = 0
 }
@@ -229,6 +234,7 @@ fn App.fly_on(edit self) {
   proved require @stage is :typing | :camp
 
   @journey.fly_on()
+  @has_voice_back = @journey.has_voice_back()
   @stage = :typing
   @beat = 0
   @draft = Draft.new()

@@ -146,7 +146,7 @@ pub spec fn has_hoarse_word(journey: Journey, words: [Word]) -> Bool {
 }
 
 // Whether he can get there without a hoarse word.
-spec fn has_fresh_way(journey: Journey) -> Bool {
+pub spec fn has_fresh_way(journey: Journey) -> Bool {
   leg = journey.legs.get(journey.legs_done) else return false
   any way: Phrase {
     journey.place.is_way(leg, way) and not has_hoarse_word(journey, way.words)

@@ -108,7 +108,7 @@ fn draw_game(edit page: Frame, app: App) {
       sky.draw_flyers(edit picture, width / 2, app.beat)
       draw_rule(edit page, panel_row, story.task(leg, place), accent)
       draw_draft(edit page, app)
-      if app.journey.has_voice_back() {
+      if app.has_voice_back {
         for row, line in story.voice_is_back { picture.put(voice_column, 1 + row, line, good) }
       }
 
