@@ -14,7 +14,7 @@ He starts with 8 grip, and falls at 0. A clear sound costs 1, and a wrong turn c
 
 **He's too hoarse** for the word, or both words, that finished the last leg, with or without a clear sound. Enter refuses a line that has one, for free, until he finishes the next leg. That lasts through wrong turns, side trips and camps, and eating doesn't cure it. It goes by the word, so after *ship* he can still say *sheep*.
 
-**His voice is back** on a leg or side trip where every way has a hoarse word, so that he's never stuck. A *way* is a line of the marked landmark's own words that gets there, with his mouth shut on a leg, or with one clear sound on a side trip. Whenever he's asked for a direction there, the screen says "His voice is back here. He may repeat a word." No line is refused as hoarse. Right or wrong, each is said, and costs what any other would. That lasts for the one landscape. After such a side trip he's hoarse for the same words as before, and whatever finishes such a leg makes him hoarse as usual, even a repeated word.
+**His voice is back** on a leg or side trip where every way has a hoarse word, so that he's never stuck. A *way* is a line of the marked landmark's own words that gets there, with his mouth shut on a leg, or with one clear sound on a side trip. Whenever he's asked for a direction there, the screen says "His voice is back here. He may repeat a word." He's too hoarse for no line there. Right or wrong, each is said, and costs what any other would. That lasts for the one landscape. After such a side trip he's hoarse for the same words as before, and whatever finishes such a leg makes him hoarse as usual, even a repeated word.
 
 **Side trips** follow legs 2, 4, 5, 7, 8, 10 and 11. Each has a berry that no word reaches with his mouth shut, so find one word and one clear sound. He gets one try, or Tab passes it up for free. With 1 grip he's too weak to go.
 
@@ -44,7 +44,7 @@ The *target* is the marked landmark, and the others are *decoys*. A *verdict* is
 - The target is the farthest landmark, and no decoy looks just like it. They reach it just when it fits better than every decoy.
 
 **The keys**
-- Letters, Space and Backspace edit the line as typed, and each edit shuts his mouth. It never has more than 64 characters, and a letter or space on a full line is ignored. Nothing else changes its text until it's said, or Tab passes up a side trip. Only the arrows can pick a clear sound, and it's always one on the line.
+- Letters, Space and Backspace edit the line as typed, and each edit shuts his mouth. The line never has more than 64 characters, and ignores a letter or space when it's full. Nothing else changes its text until it's said, or Tab passes up a side trip. Only the arrows can pick a clear sound, and it's always one on the line.
 - Enter says exactly the words on the line, in order, with the sound that was picked. It's refused just when the line is empty, has an unknown word or too many words, would spend his last grip on a clear sound, or is one that he's too hoarse for. A refused line stays as it was, and costs nothing. But a typing mistake that spells another word, such as *rook* for *brook*, is said like any other.
 - A clear sound and a wrong turn cost what's said above, and no other direction costs anything. He gets one leg further just when the geese reach a leg's target, and he never falls on the way to a target.
 - Tab leaves a camp, or a side trip before he speaks, for the next leg with an empty line. It costs nothing, and skips no leg.
@@ -95,6 +95,6 @@ These three rely on his voice coming back, so he may have to repeat a word that 
 - That the arrows reach every sound in turn, the preview of a line that has an unknown word, and which reason is given for a refusal.
 - That a flight ends by itself, that ? shows the rules, that Esc asks the question, and that `--seed` is read.
 - That the terminal's keys and the clock reach the game, and that Ctrl-C stops it, since the proofs start at `App.press` and `App.tick`.
-- The screen and its wording, including that each landmark has its own words and distance under it, that the whole line is in sight, that a picked sound's cost or refusal is shown, that a verdict's costs add up to the grip that he lost, that a flight doesn't show its berry early, what's said of a side trip that's won, lost or missed, that a hint shows words that he wasn't too hoarse for, that the notice shows just where his voice is back and covers nothing, the score and its remark, and that the terminal is put back afterward.
+- The screen and its wording, including that each landmark has its own words and distance under it, that the whole line is in sight, that a picked sound's cost or refusal is shown, that a verdict's costs add up to the grip that he lost, that a flight doesn't show its berry early, what's said of a side trip that's won, lost or missed, that a hint shows words that he wasn't too hoarse for, that the notice that his voice is back shows just where it should and covers nothing, the score and its remark, and that the terminal is put back afterward.
 
 The proofs take the tables of sounds, words and landmarks as given. The pronunciations in src/word.stet were written by hand, and haven't been checked against a dictionary.

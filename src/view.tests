@@ -836,12 +836,11 @@ fn after_flying(seed: Int, lines: Str) -> Player {
   player
 }
 
-// Says these keys in place of the line, and goes on from the verdict, which it returns.
-fn Player.expect_said(edit self, keys: Str, reaches: Str, grip: Size) -> Text {
+// Says these keys in place of the line, and goes on from the verdict.
+fn Player.expect_said(edit self, keys: Str, reaches: Str, grip: Size) {
   verdict = @retype("{keys}\r\r")
   expect verdict.contains("flew to the {reaches}") and verdict.contains("Grip {grip}")
   _ = @press("\r")
-  verdict
 }
 
 test "he isn't too hoarse for the word that a leg needs, and it makes him hoarse again" {
@@ -850,7 +849,7 @@ test "he isn't too hoarse for the word that a leg needs, and it makes him hoarse
   player.expect_refused("dry", too_hoarse("dry"))
 
   expect player.press("\t").contains("Leg 5 of 12")
-  _ = player.expect_said("hot", reaches: "cold gold pig", grip: 6)
+  player.expect_said("hot", reaches: "cold gold pig", grip: 6)
   expect player.press("dry{right}").contains(story.open_mouth_warning)
   verdict = player.press("\r\r")
   expect ["out came “Dwi”", "Right on course", "Grip 5"].all(words => verdict.contains(words))
@@ -869,7 +868,7 @@ test "picking a sound of a hoarse word doesn't show whether it would win the ber
     expect screen.contains(story.open_mouth_warning) and not screen.contains("hoarse")
   }
 
-  _ = player.expect_said("calm{left}", reaches: "wet gold cat", grip: 5)
+  player.expect_said("calm{left}", reaches: "wet gold cat", grip: 5)
   expect player.press("").contains("Leg 11 of 12")
   player.expect_refused("calm hill", too_hoarse("calm"))
 }
@@ -893,8 +892,8 @@ test "on a leg that needs a hoarse word, a wrong guess with one isn't free" {
   var player = after_flying(508, lines_to_blond_lake)
   expect player.press("\t").contains("Leg 12 of 12")
   player.expect_refused("blond chill pond", "hasn't the breath")
-  _ = player.expect_said("lake blond", reaches: "wet gold bull", grip: 6)
-  _ = player.expect_said("pond chill", reaches: "cold green boat", grip: 4)
+  player.expect_said("lake blond", reaches: "wet gold bull", grip: 6)
+  player.expect_said("pond chill", reaches: "cold green boat", grip: 4)
   home = player.press("blond chill\r\r\r")
   expect home.contains("Home!") and home.contains("4 of 8 grip")
 }
