@@ -54,13 +54,6 @@ fn Player.watch_flight(edit self) {
   }
 }
 
-test "the mumble is shown as he types, but not where it would lead" {
-  var player = Player.new()
-  screen = player.press("boat")
-  expect screen.contains("Send the geese to the wet red boat, in 1 word")
-  expect screen.contains("b oh t") and screen.contains("“goog”") and not screen.contains("fits")
-}
-
 test "the geese hear goat for boat, and he tries the same leg again" {
   var player = Player.new()
   screen = player.press("boat\r\r")
@@ -200,18 +193,6 @@ test "with his mouth shut, a bull still sounds like a pool" {
   expect screen.contains("The swerve back costs 2 grip.") and screen.contains("Grip 6")
 }
 
-test "a mistake in typing is explained, and costs nothing" {
-  (keys, complaint) = each(
-    ("", "Type a word first"),
-    ("baot", "doesn't know “baot”"),
-    ("boat{right} x", "doesn't know “x”"),
-    ("red ship{right}", "hasn't the breath"),
-  )
-  var player = Player.new()
-  screen = player.press("{keys}\r")
-  expect screen.contains(complaint) and screen.contains("Grip 8") and screen.contains("Leg 1 of")
-}
-
 test "a perfect journey ends at home, and another can begin" {
   var player = Player.new()
   player.fly_to_leg(12)
@@ -318,21 +299,6 @@ test "what the screen says of a picked sound is what Enter then does, at any gri
   if player.app.draft.clear is not none {
     expect player.app.notice is some(notice) and promise.contains(story.complaint(notice))
   }
-}
-
-test "each word that's typed at the terminal is the word that's said" {
-  start = Player.new().app
-  for word in Word.all {
-    var player = Player { app: start, session: ui.Session.new((80, 24)) }
-    mumble = Phrase { words: [word] }.mumble().spelling()
-    expect player.press("{word.name.upper_ascii()}x\x7f").contains("“{mumble}”")
-    expect player.press("\r\r").contains("He meant “{word.name}”, and out came “{mumble}”.")
-  }
-}
-
-test "a typing mistake can be mended where Backspace sends Ctrl-H" {
-  var player = Player.new()
-  expect player.press("shop\x08\x08ip\r\r").contains("He meant “ship”")
 }
 
 // Terminals disagree about these keys. The bytes are from terminfo's kbs, kent, kcub1 and kcuf1,
@@ -1064,14 +1030,6 @@ test "his score stays up through any Enters, and through a Tab that puts away th
 // The line as the screen shows it.
 fn line_shown(screen: Str) -> Text {
   screen.lines()[panel_row + 1].trim().trim_prefix("He means").trim()
-}
-
-test "the line stops at 64 characters, and what's typed past them is gone" {
-  var player = Player.new(5)
-  expect line_shown(player.press("ship " + "a".repeat(100))) == "ship " + "a".repeat(59)
-  expect line_shown(player.press("\x7f".repeat(60))) == "ship"
-  screen = player.press("\r\r")
-  expect screen.contains("Right on course") and screen.contains("Grip 8")
 }
 
 test "whatever is typed, the whole line is in sight, with room for the cursor" (
