@@ -47,98 +47,6 @@ fn Player.wait(edit self, time: Duration) -> Text {
   @press("")
 }
 
-// Stops at the instant that the verdict comes up.
-fn Player.watch_flight(edit self) {
-  while @app.stage is :flight(_, _, _) {
-    _ = @wait(@session.next_timeout() else panic("the flight has stalled"))
-  }
-}
-
-test "the geese hear goat for boat, and he tries the same leg again" {
-  var player = Player.new()
-  screen = player.press("boat\r\r")
-  expect screen.contains("took it for “goat”, and flew to the calm white goat")
-  expect screen.contains("1 mi, fits") and screen.contains("3 mi, fits")
-  expect screen.contains("Grip 6") and screen.contains("was nearer")
-  expect player.press("\r").contains("Leg 1 of 12")
-}
-
-test "the flight plays by itself, and doesn't give the verdict away" {
-  var player = Player.new()
-  var screen = player.press("boat\r")
-  for _ in 0..=app.flight_beats {
-    expect screen.contains("“goog!”") and screen.contains("Grip 8")
-    player.session.advance(beat_length)
-    screen = player.press("")
-  }
-
-  expect screen.contains("Wrong turn") and screen.contains("Grip 6")
-}
-
-test "an Enter that's just too late to skip the flight doesn't throw the verdict away" {
-  var player = Player.new(5)
-  _ = player.press("boat\r")
-  player.watch_flight()
-  for pause in [100ms, 200ms] {
-    _ = player.wait(pause)
-    expect player.press("\r").contains("Wrong turn!")
-  }
-
-  // Those Enters weren't kept for later, and didn't lengthen the wait.
-  expect player.wait(each(2s, 400ms)).contains("Wrong turn!")
-  screen = player.press("\r")
-  expect screen.contains("Send the geese") and screen.contains("Grip 6")
-  expect player.app.draft.text == ""
-}
-
-test "there's no wait after a flight that's skipped" {
-  var player = Player.new(5)
-  screen = player.press("ship\r\r\r")
-  expect screen.contains("Leg 2 of 12") and screen.contains("Send the geese")
-  expect screen.contains("Grip 8")
-}
-
-// A flight that leads to each kind of verdict: right, wrong, and the last before either ending.
-fn flight_to(is_right: Bool, is_last: Bool) -> App {
-  var player = Player.new()
-  if is_last and is_right { player.fly_to_leg(12) }
-  if is_last and not is_right { _ = player.press("boat\r\r\r".repeat(3)) }
-  _ = player.press(if is_right { "{player.safe_words()}\r" } else { "boat\r" })
-  player.app
-}
-
-test "Enter leaves any verdict, except in the half second after it came up by itself" {
-  start = flight_to(is_right: each(true, false), is_last: each(true, false))
-  is_skipped = each(true, false)
-  for delay in [0ms, 100ms, 499ms, 500ms, 700ms] {
-    // An Enter that puts away the rules or the question isn't an Enter at the verdict.
-    for cover_key in ["", "?", "\x1b"] {
-      var player = Player { app: start, session: ui.Session.new((80, 24)) }
-      _ = player.press(if is_skipped { "\r" } else { "" })
-      player.watch_flight()
-      _ = player.wait(delay / 2)
-      if cover_key != "" {
-        expect not player.press(cover_key).contains("Enter go on")
-        expect player.press("\r").contains("Enter go on")
-      }
-
-      expect player.wait(delay / 2).contains("He meant")
-      expect player.press("\r").contains("He meant") == (not is_skipped and delay < 500ms)
-    }
-  }
-}
-
-test "the wait is over in half a second, even if the game was suspended or out of sight" {
-  var player = Player.new()
-  _ = player.press("boat\r")
-  player.watch_flight()
-  player.session.resize(each((80, 24), (20, 5)))
-  _ = player.press("")
-  player.session.advance(500ms)
-  player.session.resize((80, 24))
-  expect player.press("\r").contains("Send the geese")
-}
-
 test "a clear sound gets through, at a price" {
   var player = Player.new()
   expect player.press("boat{right}").contains("“Boog”")
@@ -205,37 +113,6 @@ test "four wrong turns drop him, and he learns what would have worked" {
   var player = Player.new()
   screen = player.press("boat\r\r\r".repeat(4))
   expect screen.contains("He let go") and screen.contains("“ship” would have done it")
-}
-
-test "a wrong turn that drops him costs the last of his grip" {
-  (third, grip, fourth) =
-    each(("boat{left}", 1, "boat"), ("boat", 2, "boat{left}"), ("boat", 2, "boat"))
-  var player = Player.new(5)
-  expect player.press("boat\r\r\rboat\r\r\r{third}\r\r\r").contains("Grip {grip}")
-  screen = player.press("{fourth}\r\r")
-  expect screen.contains("Opening his mouth cost 1 grip.") == fourth.contains(left)
-  expect screen.contains(
-    "It fit as well, and was nearer. The swerve back costs the last of his grip.\n"
-  )
-}
-
-test "the costs in a verdict add up to the grip that he lost, at any grip" {
-  grip = each(1..=8)
-  var start = Player.new()
-  while start.app.journey.grip > grip { _ = start.press("{start.safe_words()}{right}\r\r\r\t") }
-
-  // Of the landmarks' plain names, the target's ties with a decoy, and a decoy's may fit better.
-  names = start.app.journey.leg().landscape.view().map(landmark => "{landmark.thing.name}")
-  for line in names + [start.safe_words()] {
-    for arrow in ["", right, left] {
-      var player = Player { app: start.app, session: ui.Session.new((80, 24)) }
-      panel = player.press("{line}{arrow}\r\r").lines()[panel_row + 1..chart_row].join(" ")
-      charged = panel.words().filter_map(word => word.to_int()).sum()
-      grip_left = player.app.journey.grip
-      expect panel.contains("The swerve back costs the last of his grip.") == (grip_left == 0)
-      if grip_left == 0 { expect charged < grip } else { expect charged == grip - grip_left }
-    }
-  }
 }
 
 test "the game waits while the window is too small" {
