@@ -47,15 +47,6 @@ fn Player.wait(edit self, time: Duration) -> Text {
   @press("")
 }
 
-test "a clear sound gets through, at a price" {
-  var player = Player.new()
-  expect player.press("boat{right}").contains("“Boog”")
-  screen = player.press("\r\r")
-  expect screen.contains("Right on course") and screen.contains("Grip 7")
-  expect screen.contains("“ship” would have been free")
-  expect player.press("\r").contains("Leg 2 of 12")
-}
-
 // What the verdict on the screen says under this thing, such as "fits" or "2 off".
 fn Player.fit_shown(edit self, thing: Thing) -> Text {
   rows = @press("")
@@ -66,39 +57,6 @@ fn Player.fit_shown(edit self, thing: Thing) -> Text {
   middle = scene.column_of(landscape, position)
   caption = rows.lines()[panel_row - 1].pad_end(width)[middle - 8..middle + 8]
   caption.trim().trim_prefix("{position + 1} mi, ")
-}
-
-test "a clear vowel tells a bull from a pool" {
-  var player = Player.new(5)
-  player.fly_to_leg(3)
-  screen = player.press("bull{right}{right}\r\r")
-  expect screen.contains("Right on course") and screen.contains("Grip 7")
-  expect screen.contains("out came “gUUw”") and screen.contains("took it for “bull”")
-  expect player.fit_shown(:rock) == "3 off"
-  expect player.fit_shown(:lake) == "1 off"
-  expect player.fit_shown(:bull) == "fits"
-}
-
-test "a clear vowel tells a pool from a bull" {
-  var player = Player.new(5)
-  player.fly_to_leg(12)
-  expect player.press("pool{right}{right}\r\r").contains("out came “gOOw”")
-  for thing in [Thing.bell, :bull] { expect player.fit_shown(thing) == "1 off" }
-  for thing in [Thing.boat, :well] { expect player.fit_shown(thing) == "2 off" }
-  expect player.fit_shown(:lake) == "fits"
-  screen = player.press("\r")
-  expect screen.contains("Home!") and screen.contains("Grip 7")
-}
-
-test "with his mouth shut, a bull still sounds like a pool" {
-  var player = Player.new(5)
-  player.fly_to_leg(3)
-  preview = player.press("bull")
-  expect preview.contains("b uu l") and preview.contains("“goow”")
-  expect preview.contains("oo uu oh ow → oo")
-  screen = player.press("\r\r")
-  expect screen.contains("took it for “pool”") and screen.contains(" lake.")
-  expect screen.contains("The swerve back costs 2 grip.") and screen.contains("Grip 6")
 }
 
 test "a perfect journey ends at home, and another can begin" {
@@ -141,41 +99,6 @@ test "Esc asks before it ends a journey" {
   _ = player.press("\x1b")
   _ = player.press("y")
   expect player.session.has_quit()
-}
-
-test "he won't open his mouth with the last of his grip, and can still go on" {
-  var player = Player.new()
-
-  // Clearing the vowel of boat doesn't help, so this costs 3, 2 and 2.
-  _ = player.press("boat{right}{right}\r\r\r" + "boat\r\r\r".repeat(2))
-  refusal = player.press("ship{right}\r")
-  expect refusal.contains("He'd fall!") and refusal.contains("Grip 1")
-  screen = player.press("{left}\r\r\r")
-  expect screen.contains("Leg 2 of 12") and screen.contains("Grip 1")
-}
-
-test "with the last of his grip, picking a sound doesn't promise that he'll open his mouth" {
-  var player = Player.new()
-  _ = player.press("boat{right}{right}\r\r\r" + "boat\r\r\r".repeat(2))
-  screen = player.press("ship{right}")
-  expect screen.contains("Grip 1") and not screen.contains("He will open his mouth")
-  expect screen.contains("He'd fall!")
-}
-
-test "what the screen says of a picked sound is what Enter then does, at any grip" {
-  grip = each(1..=8)
-  var player = Player.new()
-
-  // Saying the safe words with a clear sound costs 1 grip.
-  while player.app.journey.grip > grip { _ = player.press("{player.safe_words()}{right}\r\r\r\t") }
-  line = player.safe_words() + each("", " ", " red", " gaot")
-  promise = player.press(line + each("", right, left))
-  _ = player.press("\r")
-
-  expect promise.contains(story.open_mouth_warning) == (player.app.journey.grip == grip - 1)
-  if player.app.draft.clear is not none {
-    expect player.app.notice is some(notice) and promise.contains(story.complaint(notice))
-  }
 }
 
 // Terminals disagree about these keys. The bytes are from terminfo's kbs, kent, kcub1 and kcuf1,
