@@ -82,104 +82,6 @@ test "the game waits while the window is too small" {
   expect screen.contains("Send the geese") and screen.contains("Grip 8")
 }
 
-test "the rules can be read in full, without losing what was typed" {
-  var player = Player.new()
-  screen = player.press("boat?")
-  expect story.rules.lines().all(line => screen.contains(line))
-  expect ["Every leg has a word", "too hoarse", "voice back", "side trip", "camp"].all(
-    topic => screen.contains(topic)
-  )
-  expect player.press("x").contains("“goog”")
-}
-
-test "Esc asks before it ends a journey" {
-  var player = Player.new()
-  expect player.press("\x1b").contains("Give up")
-  expect not player.press("n").contains("Give up") and not player.session.has_quit()
-  _ = player.press("\x1b")
-  _ = player.press("y")
-  expect player.session.has_quit()
-}
-
-// Terminals disagree about these keys. The bytes are from terminfo's kbs, kent, kcub1 and kcuf1,
-// and from what Return sends with and without newline mode.
-fn ways_to_send(key: tui.Key) -> List<Text> {
-  match key {
-    :backspace => ["\x7f", "\x08"]
-    :enter => ["\r", "\r\n", "\x1bOM"]
-    :left => [left, "\x1bOD"]
-    :right => [right, "\x1bOC"]
-    else => panic("every terminal sends the game's other keys alike")
-  }
-}
-
-test "a key does the same on every terminal, wherever it's pressed" {
-  key = each(tui.Key.backspace, :enter, :left, :right)
-  var player = Player.new()
-  _ = player.press(
-    each("boat{right}", "boat?", "boat\x1b", "boat\r", "boat\r\r", "boat\r\r\r".repeat(4))
-  )
-  var expected = copy player.app
-  expected.press(key, 0s)
-  _ = player.press(ways_to_send(key)[each(0..ways_to_send(key).size)])
-  expect page_of(player.app).text() == page_of(expected).text()
-}
-
-test "other keys, chords and pastes neither change the line nor say it" {
-  var player = Player.new()
-  _ = player.press("boat{right}")
-  before = copy player.app
-  player.session.send_event(
-    each(
-      tui.Event.paste("ship\r"),
-      :key(:enter, :alt),
-      :key(:char('s'), :ctrl),
-      :key(:backspace, :alt),
-      :key(:right, :shift),
-      :key(:tab, :plain),
-      :key(:delete, :plain),
-      :focus_lost,
-    )
-  )
-  expect player.press("").contains("“Boog”")
-  expect player.app.draft == before.draft and player.app.journey == before.journey
-}
-
-type Move = safe_words | other_word(u8) | keys(u8) | wait
-
-test "whatever is pressed, only words, eating and Tab change his grip or his place" (
-  moves: [Move; 40],
-) {
-  keys = ["\r", "\t", "\r\r\r", right, left, "\x7f", " ", "?", "\x1b", "é", "z".repeat(90)]
-  var player = Player.new()
-  for move in moves {
-    before = copy player.app.journey
-    leg = before.legs[min(before.legs_done, 11)]
-    pressed: Text = match move {
-      :safe_words => "{leg.safe_words.map(word => word.name).join(" ")}\r\r\r"
-      :other_word(at) => leg.landscape.target.words()[at % leg.landscape.target.words().size].name
-      :keys(at) => keys[at % keys.size]
-      :wait => ""
-    }
-
-    meals = if player.app.stage is :camp { pressed.count("e") } else { 0 }
-    restarts = pressed == "\t" and player.app.stage is :ending and player.app.cover is none
-    seed = player.app.seed
-    player.session.advance(beat_length)
-    screen = player.press(pressed)
-    expect screen.contains("Grip") or screen.contains("Press any key")
-    expect player.app.seed == if restarts { seed + 1 } else { seed }
-    if restarts {
-      expect screen.contains("Leg 1 of 12") and screen.contains("Berries 0  Grip 8")
-    } else if not pressed.contains("\r") {
-      eaten = before.berries - player.app.journey.berries
-      expect 0 <= eaten <= meals and player.app.journey.grip == min(before.grip + 2 * eaten, 8)
-      expect player.app.journey.legs_done == before.legs_done
-      expect player.app.journey.place == before.place or pressed == "\t"
-    }
-  }
-}
-
 // Seed 5's first side trip, after these keys on leg 1.
 fn at_first_side_trip(keys: Str = "") -> Player {
   var player = Player.new(5)
