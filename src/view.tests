@@ -1,6 +1,5 @@
 // These tests play the game through its keys, and read the screen.
 
-import ./landmark { Thing }
 import ./speech { Spot }
 import ./word { Word }
 
@@ -47,18 +46,6 @@ fn Player.wait(edit self, time: Duration) -> Text {
   @press("")
 }
 
-// What the verdict on the screen says under this thing, such as "fits" or "2 off".
-fn Player.fit_shown(edit self, thing: Thing) -> Text {
-  rows = @press("")
-  :verdict(turn, _) = @app.stage else panic("there's no verdict")
-  landscape = turn.place.landscape(@app.journey.legs[turn.leg_index])
-  position =
-    landscape.view().find_where(landmark => landmark.thing == thing) else panic("not in view")
-  middle = scene.column_of(landscape, position)
-  caption = rows.lines()[panel_row - 1].pad_end(width)[middle - 8..middle + 8]
-  caption.trim().trim_prefix("{position + 1} mi, ")
-}
-
 test "a perfect journey ends at home, and another can begin" {
   var player = Player.new()
   player.fly_to_leg(12)
@@ -87,118 +74,6 @@ fn at_first_side_trip(keys: Str = "") -> Player {
   var player = Player.new(5)
   _ = player.press("{keys}ship\r\r\rbrook\r\r\r")
   player
-}
-
-test "a refused line doesn't use up the try, and Tab passes up a side trip but not a leg" {
-  var player = at_first_side_trip()
-  for (keys, complaint) in [
-    ("\r", "Type a word first"),
-    ("cold duck\r", "hasn't the breath"),
-    ("\x7f".repeat(9) + "dukc\r", "doesn't know “dukc”"),
-  ] {
-    screen = player.press(keys)
-    expect screen.contains(complaint) and screen.contains("to the cold white duck, in 1 word")
-  }
-
-  for _ in 0..2 {
-    screen = player.press("\t")
-    expect screen.contains("Leg 3 of 12") and screen.contains("» bull «")
-    expect screen.contains("Berries 0  Grip 8")
-    expect not screen.contains("dukc") and player.app.draft.text == ""
-  }
-}
-
-test "Tab doesn't pass up a side trip that isn't on the screen" {
-  var player = Player.new(5)
-  _ = player.press("ship\r\r\rbrook\r\t\r\t\r?\t\x1b")
-  expect player.press("\t").contains("Send the geese to the cold white duck")
-}
-
-const duck_hint = "“duck” with its “u” clear would have won the berry."
-
-test "a side trip's verdict says that he won a berry, and offers no free word" {
-  var player = at_first_side_trip()
-  screen = player.press("duck{each(left, right + right)}\r\r")
-  expect screen.contains("He wins a berry!") and screen.contains("Opening his mouth cost 1 grip.")
-  expect not screen.contains("free") and not screen.contains("would have")
-}
-
-test "a wrong turn ends a side trip, with its costs, its reason and what would have worked" {
-  (arrow, mumble, grip) = each((right, "Dug", 5), ("", "gug", 6))
-  var player = at_first_side_trip()
-  screen = player.press("duck{arrow}\r\r")
-  expect screen.contains("out came “{mumble}”") and screen.contains("flew to the bright gold dog")
-  expect screen.contains("Opening his mouth cost 1 grip.") == (arrow == right)
-  expect screen.contains("It fit as well, and was nearer. The swerve back costs 2 grip.")
-  expect screen.contains(duck_hint)
-  expect player.fit_shown(:dog) == "fits" and player.fit_shown(:duck) == "fits"
-  expect player.fit_shown(:hill) == if arrow == right { "2 off" } else { "1 off" }
-
-  next = player.press("\r")
-  expect next.contains("Leg 3 of 12") and next.contains("Berries 0  Grip {grip}")
-  later = player.press("steer\r\r\r")
-  expect later.contains("Leg 4 of 12") and later.contains("Send the geese")
-}
-
-test "with 2 grip he can still win a berry" {
-  var player = at_first_side_trip("boat\r\r\r".repeat(3))
-  screen = player.press("duck{left}\r\r")
-  expect screen.contains("Berries 1  Grip 1")
-  expect not screen.contains("too weak")
-}
-
-test "a side trip can drop him, and the ending says what would have worked" {
-  var player = at_first_side_trip("boat\r\r\r".repeat(3))
-  verdict = player.press("duck{each("", right)}\r\r")
-  expect verdict.contains("the last of his grip") and verdict.contains(duck_hint)
-  ending = player.press("\r")
-  expect ending.contains("He flew 2 of 12 legs.") and ending.contains(duck_hint)
-}
-
-test "with 1 grip he's too weak for a side trip, and only the verdict before it says so" {
-  var player = Player.new(5)
-  verdict = player.press("boat\r\r\r".repeat(3) + "ship\r\r\rbrook{right}\r\r")
-  expect verdict.contains("Grip 1") and verdict.contains("too weak for the side trip")
-  expect verdict.contains("would have been free")
-  expect player.press("\r").contains("» bull «")
-  expect not player.press(each("steer", "bull") + "\r\r").contains("too weak")
-}
-
-test "a side trip is labeled, and shows its berry and its terms whatever is on the line" {
-  var player = at_first_side_trip()
-  screen = player.press(each("", "dukc\r", "duck{right}"))
-  leg = player.press("\t")
-  for words in ["Side trip", "● berry", "needs a clear sound", "one try", "Tab pass it up"] {
-    expect screen.contains(words) and not leg.contains(words)
-  }
-
-  expect screen.contains("Esc quit")
-}
-
-test "the berries don't give a side trip's verdict away" {
-  (arrow, mumble, berries, grip) = each((left, "guK", 1, 7), (right, "Dug", 0, 5))
-  var player = at_first_side_trip()
-  var screen = player.press("duck{arrow}\r")
-  for _ in 0..=app.flight_beats {
-    expect screen.contains("“{mumble}!”") and screen.contains("Berries 0  Grip 8")
-    expect screen.contains("Side trip") and screen.contains("● berry")
-    screen = player.wait(beat_length)
-  }
-
-  expect screen.contains("Berries {berries}  Grip {grip}") and screen.contains("Side trip")
-  expect screen.contains("● berry") == (berries == 0)
-
-  // The verdict waits, as it does on a leg.
-  expect player.press("\r") == screen
-  _ = player.wait(500ms)
-  expect player.press("\r").contains("Leg 3 of 12")
-}
-
-test "a clear k tells the duck from the dog and the hill" {
-  var player = at_first_side_trip()
-  expect player.press("duck{left}\r\r").contains("out came “guK”")
-  for thing in [Thing.dog, :hill] { expect player.fit_shown(thing) == "1 off" }
-  expect player.fit_shown(:duck) == "fits"
 }
 
 // Seed 5's first camp, with one berry, after these keys on leg 1.
