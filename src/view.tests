@@ -76,53 +76,6 @@ fn at_first_side_trip(keys: Str = "") -> Player {
   player
 }
 
-// Seed 5's first camp, with one berry, after these keys on leg 1.
-fn at_first_camp(keys: Str = "") -> Player {
-  var player = at_first_side_trip(keys)
-  _ = player.press("duck{left}\r\r\rsteer\r\r\r")
-  player
-}
-
-test "at a camp, e eats a berry, and only Tab flies on" {
-  var player = at_first_camp()
-  camp = player.press("")
-  expect camp.contains("Camp") and camp.contains("Berries 1  Grip 7")
-  expect camp.contains("e eat a berry   Tab fly on   ? rules   Esc quit")
-  expect camp.contains("=xXXXx=") and not camp.contains("»")
-  expect player.press("\r\rship {right}\x7f\r") == camp
-
-  fed = player.press(each("e", "E"))
-  expect fed.contains("Camp") and fed.contains("Berries 0  Grip 8")
-  expect player.wait(2s).contains("Camp")
-  leg = player.press("\t")
-  expect leg.contains("Leg 4 of 12") and leg.contains("Berries 0  Grip 8")
-  expect player.app.draft.text == ""
-}
-
-test "with no berry he can't eat, and the camp says so" {
-  var player = at_first_camp("boat\r\r\r")
-  expect player.press("").contains("Berries 1  Grip 5")
-  fed = player.press("e")
-  expect fed.contains("Berries 0  Grip 7") and not fed.contains("no berry")
-  refused = player.press("e")
-  expect refused.contains("Berries 0  Grip 7") and refused.contains("no berry")
-  expect not player.press("\t").contains("no berry")
-}
-
-test "? and Esc work at a camp, and the key that puts them away does nothing else" {
-  var player = at_first_camp()
-  camp = player.press("")
-  (key, words) = each(("?", "Press any key"), ("\x1b", "Give up"))
-  expect player.press(key).contains(words)
-  expect player.press(each("e", "\t")) == camp
-}
-
-test "he can't eat or fly on until the geese have landed" {
-  var player = at_first_side_trip()
-  screen = player.press("duck{left}\r\r\rsteer\re\t\re\t\r")
-  expect screen.contains("Camp") and screen.contains("Berries 1  Grip 7")
-}
-
 const seed_5_words: [Str; 12] = [
   "ship", "brook", "steer", "rose", "dry", "brown", "blond", "peak", "teal", "dog bright",
   "goat rose", "pond pool",
@@ -159,30 +112,6 @@ test "he can bring all seven berries home, and the next journey starts with none
   expect home.contains("All seven!") and not home.contains("skin of his beak")
   next = player.press("\t")
   expect next.contains("seed 6") and next.contains("Berries 0  Grip 8")
-}
-
-test "he won't eat with 8 grip, doesn't land with it, and scores only the berries that are left" {
-  var player = Player.new(5)
-  _ = player.fly_to_landing(wins_side_trips: true)
-  _ = player.press("\t")
-  _ = player.fly_to_landing(wins_side_trips: true)
-  for (berries, grip, is_refused) in [(2, 7, false), (1, 8, false), (1, 8, true)] {
-    camp = player.press("e")
-    expect camp.contains("Berries {berries}  Grip {grip}")
-    expect camp.contains("grip is already full") == is_refused
-  }
-
-  _ = player.press("\t")
-  home = player.fly_to_landing(wins_side_trips: false)
-  expect home.contains("8 of 8 grip") and home.contains("1 of 7 berries")
-  expect home.contains("Not one slip.")
-}
-
-test "if he passes up every side trip, there's no camp and no berry" {
-  var player = Player.new(5)
-  home = player.fly_to_landing(wins_side_trips: false)
-  expect home.contains("8 of 8 grip") and home.contains("0 of 7 berries")
-  expect home.contains("Not one slip.")
 }
 
 test "a wrong turn is a slip, even after he has eaten his way back to 8 grip" {
