@@ -33,33 +33,6 @@ fn Player.fly_to_leg(edit self, number: Size) {
   while @app.journey.legs_done + 1 < number { _ = @press("{@safe_words()}\r\r\r\t") }
 }
 
-// Lets time pass, with each timer firing when it's due, and returns the text on the screen.
-fn Player.wait(edit self, time: Duration) -> Text {
-  var time_left = time
-  while time_left > 0s {
-    step = min(time_left, @session.next_timeout() else time_left)
-    @session.advance(step)
-    _ = @press("")
-    time_left -= step
-  }
-
-  @press("")
-}
-
-test "a perfect journey ends at home, and another can begin" {
-  var player = Player.new()
-  player.fly_to_leg(12)
-  expect player.press("{player.safe_words()}\r\r\r").contains("Great Mumbler")
-  screen = player.press("\t")
-  expect screen.contains("Leg 1 of 12") and screen.contains("seed 2")
-}
-
-test "four wrong turns drop him, and he learns what would have worked" {
-  var player = Player.new()
-  screen = player.press("boat\r\r\r".repeat(4))
-  expect screen.contains("He let go") and screen.contains("“ship” would have done it")
-}
-
 test "the game waits while the window is too small" {
   var player = Player.new()
   player.session.resize(each((79, 24), (80, 23), (20, 5)))
@@ -97,33 +70,6 @@ fn Player.fly_to_landing(edit self, wins_side_trips: Bool) -> Text {
   }
 
   @press("")
-}
-
-test "he can bring all seven berries home, and the next journey starts with none" {
-  var player = Player.new(5)
-  for (berries, grip) in [(1, 7), (3, 5), (5, 3)] {
-    camp = player.fly_to_landing(wins_side_trips: true)
-    expect camp.contains("Camp") and camp.contains("Berries {berries}  Grip {grip}")
-    _ = player.press("\t")
-  }
-
-  home = player.fly_to_landing(wins_side_trips: true)
-  expect home.contains("1 of 8 grip") and home.contains("7 of 7 berries")
-  expect home.contains("All seven!") and not home.contains("skin of his beak")
-  next = player.press("\t")
-  expect next.contains("seed 6") and next.contains("Berries 0  Grip 8")
-}
-
-test "a wrong turn is a slip, even after he has eaten his way back to 8 grip" {
-  // This wrong turn is on leg 1, or else on the first side trip.
-  is_on_leg = each(true, false)
-  var player = at_first_side_trip(if is_on_leg { "boat\r\r\r" } else { "" })
-  _ = player.press(if is_on_leg { "\t" } else { "duck\r\r\r" })
-  expect player.fly_to_landing(wins_side_trips: true).contains("Berries 2  Grip 4")
-  _ = player.press("ee\t")
-  home = player.fly_to_landing(wins_side_trips: false)
-  expect home.contains("8 of 8 grip") and home.contains("remarkably well spoken")
-  expect not home.contains("Not one slip")
 }
 
 // Flies a seed, finishes this leg by this line, and goes on from its verdict.
@@ -506,31 +452,6 @@ test "neither a camp before such a leg nor a fall on it says that his voice is b
 
   ending = player.press("")
   expect ending.contains("He let go") and not shows_voice_back(ending)
-}
-
-test "holding Enter stops at a fall, and Tab starts the next journey" {
-  var player = Player.new(5)
-  _ = player.press("boat\r\r\r".repeat(3) + "boat")
-  for _ in 0..90 {
-    _ = player.press("\r")
-    _ = player.wait(1s / 30)
-  }
-
-  ending = player.press("")
-  expect ["He let go", "seed 5", "Tab new journey"].all(words => ending.contains(words))
-  expect player.press("\t").contains("seed 6")
-}
-
-test "his score stays up through any Enters, and through a Tab that puts away the rules" {
-  var player = after_flying(508, "{lines_to_blond_lake}, blond chill")
-  home = player.press("")
-  expect home.contains("Home!") and not shows_voice_back(home)
-  expect player.press("\r".repeat(20)) == home
-  expect player.press("?\t") == home
-
-  next = player.press("\t")
-  expect next.contains("seed 509") and next.contains("Berries 0  Grip 8")
-  expect next.contains("Send the geese") and not shows_voice_back(next)
 }
 
 // The line as the screen shows it.

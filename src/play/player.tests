@@ -66,6 +66,14 @@ pub fn on_seed_5() -> Player {
   ])
 }
 
+// His voice is back on the last leg, so the pair that finishes leg 11 can get him home too.
+pub fn on_seed_508() -> Player {
+  Player.new(508, [
+    "ship", "shed", "gray", "damp", "kid", "brown", "chill", "damp", "rank", "well bright",
+    "blond chill", "blond chill",
+  ])
+}
+
 // Sits down at this game, in a window of 80 by 24.
 pub fn Player.of(take app: App, take lines: List<Text> = []) -> Player {
   var player = Player { app, session: ui.Session.new((80, 24)), lines }
@@ -232,4 +240,11 @@ pub fn Player.fit_shown(self, thing: Thing) -> Text {
   middle = scene.column_of(landscape, position)
   caption = @screen.lines()[caption_row].pad_end(scene.width)[middle - 8..middle + 8]
   caption.trim().trim_prefix("{position + 1} mi, ")
+}
+
+// Whether the screen says that his voice is back. It never says just half of that.
+pub fn Player.shows_voice_back(self) -> Bool {
+  is_shown = @screen.contains("His voice is back here.")
+  expect @screen.contains("He may repeat a word.") == is_shown
+  is_shown
 }
