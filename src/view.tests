@@ -42,36 +42,6 @@ test "the game waits while the window is too small" {
   expect screen.contains("Send the geese") and screen.contains("Grip 8")
 }
 
-// Seed 5's first side trip, after these keys on leg 1.
-fn at_first_side_trip(keys: Str = "") -> Player {
-  var player = Player.new(5)
-  _ = player.press("{keys}ship\r\r\rbrook\r\r\r")
-  player
-}
-
-const seed_5_words: [Str; 12] = [
-  "ship", "brook", "steer", "rose", "dry", "brown", "blond", "peak", "teal", "dog bright",
-  "goat rose", "pond pool",
-]
-
-// Flies seed 5 as far as the next camp or home, and returns the text on the screen.
-fn Player.fly_to_landing(edit self, wins_side_trips: Bool) -> Text {
-  while @app.stage is :typing {
-    keys: Text = match @app.journey.place {
-      :side_trip(trip) if wins_side_trips => {
-        spot = trip.answer.clear else panic("the answer has no clear sound")
-        "{trip.answer.words[0].name}{right.repeat(spot.sound + 1)}\r\r\r"
-      }
-      :side_trip(_) => "\t"
-      else => "{seed_5_words[@app.journey.legs_done]}\r\r\r"
-    }
-
-    _ = @press(keys)
-  }
-
-  @press("")
-}
-
 // Flies a seed, finishes this leg by this line, and goes on from its verdict.
 fn after_finishing(seed: Int, leg_number: Size, line: Str) -> Player {
   var player = Player.new(seed)
@@ -79,33 +49,6 @@ fn after_finishing(seed: Int, leg_number: Size, line: Str) -> Player {
   _ = player.press("{line}\r\r\r")
   expect player.app.journey.legs_done == leg_number
   player
-}
-
-test "the words that would have been free are ones that he wasn't too hoarse for" {
-  var player = after_finishing(1, 11, "jade bell")
-  _ = player.press("\t")
-  expect player.app.journey.leg().safe_words == [:wet, :jade]
-  var other = Player { app: player.app, session: ui.Session.new((80, 24)) }
-  expect player.press("pond damp{right}\r\r").contains("“pond damp” would have been free")
-  screen = other.press("pond damp\r\r")
-  expect screen.contains("Right on course") and screen.contains("Grip 8")
-}
-
-test "so are the words that would have saved him from a fall" {
-  var player = after_finishing(1, 11, "jade bell")
-  _ = player.press("\t")
-  expect player.press("lake\r\r\r".repeat(4)).contains("“pond damp” would have done it")
-}
-
-test "so is the word that would have won a berry, in the verdict and in the ending" {
-  var player = Player.new(5)
-  player.fly_to_leg(11)
-  _ = player.press("goat\r\r\r".repeat(3) + "hot rose\r\r\r")
-  expect player.app.journey.place is :side_trip(trip) and trip.answer.words == [:hot]
-  hint = "“dry” with its “d” clear would have won the berry."
-  expect player.press("dry\r\r").contains(hint)
-  ending = player.press("\r")
-  expect ending.contains("He let go") and ending.contains(hint)
 }
 
 fn too_hoarse(word: Str) -> Text { "He's too hoarse to say “{word}” again." }
@@ -120,87 +63,6 @@ fn Player.expect_refused(edit self, keys: Str, complaint: Str) {
   before = copy @app
   expect @press("\r").contains(complaint) and @app.stage is :typing
   expect @app.draft == before.draft and @app.journey == before.journey
-}
-
-test "he's too hoarse for the word that finished the last leg, with or without a clear sound" {
-  var player = after_finishing(5, 1, "ship")
-  expect not player.press("ship").contains("hoarse")
-  player.expect_refused("ship", too_hoarse("ship"))
-  picked = player.press(right)
-  expect picked.contains(too_hoarse("ship")) and not picked.contains(story.open_mouth_warning)
-  player.expect_refused("ship{right}", too_hoarse("ship"))
-  screen = player.retype("brook\r\r")
-  expect screen.contains("Right on course") and screen.contains("Grip 8")
-}
-
-test "a word that's mumbled alike is still said, and wrong turns neither cure him nor add to it" {
-  var player = after_finishing(5, 1, "ship")
-  for grip in [6, 4] {
-    screen = player.retype("sheep\r\r")
-    expect screen.contains("out came “shig”") and screen.contains("flew to the foul blue well")
-    expect player.press("\r").contains("Grip {grip}")
-    player.expect_refused("ship", too_hoarse("ship"))
-  }
-}
-
-test "a word comes back once he has finished another leg" {
-  var player = after_finishing(5, 1, "rose")
-  player.expect_refused("rose", too_hoarse("rose"))
-  screen = player.retype("brook\r\r\r\tsteer\r\r\rrose\r\r")
-  expect screen.contains("Leg 4 of 12") and screen.contains("Right on course")
-}
-
-test "he stays hoarse through a side trip and a meal, and a side trip's word doesn't count" {
-  var player = at_first_side_trip()
-  player.expect_refused("brook", too_hoarse("brook"))
-  leg = player.retype("duck{left}\r\r\r")
-  expect leg.contains("Leg 3 of 12") and leg.contains("Berries 1  Grip 7")
-  player.expect_refused("brook", too_hoarse("brook"))
-  verdict = player.retype("duck\r\r")
-  expect verdict.contains("flew to the wet green rock") and verdict.contains("Grip 5")
-
-  next = player.press("\rsteer\r\r\re\t")
-  expect next.contains("Leg 4 of 12") and next.contains("Berries 0  Grip 7")
-  player.expect_refused("steer", too_hoarse("steer"))
-}
-
-test "he's too hoarse for both words of a pair, and the first on the line is named" {
-  var player = after_finishing(5, 10, "dog bright")
-  expect player.press("\t").contains("Leg 11 of 12")
-  for (line, word) in [("bright dog", "bright"), ("kid dog", "dog"), ("dog", "dog")] {
-    player.expect_refused(line, too_hoarse(word))
-  }
-
-  expect player.retype("goat rose\r\r").contains("Right on course")
-}
-
-test "a pair that would get there is refused, if there's another without the hoarse word" {
-  var player = Player.new(3)
-  for word in "ship white kirk still hedge white fish gold hot".words() {
-    _ = player.press("{word}\r\r\r\t")
-  }
-
-  expect player.app.journey.leg().landscape.is_solved_by(Phrase { words: [:chick, :hot] })
-  player.expect_refused("chick hot", too_hoarse("hot"))
-  screen = player.retype("chick dry\r\r")
-  expect ["Leg 10 of 12", "Right on course", "Grip 8"].all(words => screen.contains(words))
-}
-
-test "any other reason to refuse a line comes before his hoarseness" {
-  var player = Player.new(5)
-  expect player.press("boat\r\r\r".repeat(3) + "ship{right}\r\r\r").contains("Grip 1")
-  player.expect_refused("ship brok", "doesn't know “brok”")
-  player.expect_refused("ship brook", "hasn't the breath")
-  player.expect_refused("ship{right}", "He'd fall!")
-  player.expect_refused("ship", too_hoarse("ship"))
-}
-
-test "a new journey starts with no hoarse word" {
-  var player = Player.new(5)
-  expect player.fly_to_landing(wins_side_trips: false).contains("Home!")
-  screen = player.press("\tpond\r\r")
-  expect screen.contains("seed 6") and screen.contains("out came “gumg”")
-  expect screen.contains("flew to the wet red boat")
 }
 
 test "he can still say a leg's only way, so with 1 grip he gets home" {
@@ -235,15 +97,6 @@ test "he can still win a berry that only hoarse words reach" {
   var player = after_finishing(21, 10, "still calm")
   expect player.press(each("calm{right}", "still{left}")).contains(story.open_mouth_warning)
   expect player.press("\r\r").contains("Berries 1  Grip 7")
-}
-
-test "a hoarse word can't win a berry that another of the landmark's words would" {
-  var player = after_finishing(5, 11, "hot rose")
-  for arrows in 1..=3 {
-    player.expect_refused("hot{right.repeat(arrows)}", too_hoarse("hot"))
-  }
-
-  expect player.retype("dry{right}\r\r").contains("He wins a berry!")
 }
 
 // Finishes a leg with each line, and passes up the side trips between them.
@@ -348,16 +201,6 @@ test "a complaint doesn't hide that his voice is back" {
   expect shows_voice_back(player.press("\t"))
   screen = player.press("blond chill pond\r")
   expect shows_voice_back(screen) and screen.contains("hasn't the breath")
-}
-
-test "his voice isn't said to be back before he's hoarse, or where another word would do" {
-  var player = Player.new(5)
-  expect not shows_voice_back(player.press(""))
-  expect not shows_voice_back(player.press("ship\r\r\r"))
-  for keys in ["ship", "ship{right}"] {
-    player.expect_refused(keys, too_hoarse("ship"))
-    expect not shows_voice_back(player.press(""))
-  }
 }
 
 // A plain model of the ways from where he is, which tries the geese on each of the target's lines.

@@ -248,3 +248,5 @@ pub fn Player.shows_voice_back(self) -> Bool {
   expect @screen.contains("He may repeat a word.") == is_shown
   is_shown
 }
+
+pub fn too_hoarse(word: Str) -> Text { "He's too hoarse to say “{word}” again." }
