@@ -38,6 +38,15 @@ test "with no berry he can't eat, and the camp says so" {
   expect not player.screen.contains("no berry")
 }
 
+test "with no berry and full grip, it's the berry that he complains of" {
+  var player = at_first_camp()
+  player.press("e")
+  expect player.screen.contains("Berries 0  Grip 8")
+  player.press("e")
+  expect player.screen.contains("He has no berry left to eat.")
+  expect not player.screen.contains("already full")
+}
+
 test "he won't eat with 8 grip, doesn't land with it, and scores only the berries that are left" {
   var player = at_first_camp()
   player.press(tab)

@@ -1,5 +1,5 @@
 // Getting home and falling: the score, its remark, and the next journey.
-import ./player { Player, enter, on_seed_5, on_seed_508, tab }
+import ./player { Player, enter, on_seed_5, on_seed_508, tab, with_clear }
 
 test "a perfect journey ends at home, and another can begin" {
   var player = Player.new()
@@ -31,6 +31,23 @@ test "he can bring all seven berries home, and the next journey starts with none
   expect player.screen.contains("All seven!") and not player.screen.contains("skin of his beak")
   player.press(tab)
   expect player.screen.contains("seed 6") and player.screen.contains("Berries 0  Grip 8")
+}
+
+test "otherwise the remark goes by the grip that he has left" {
+  aching = "His jaw aches, and he has no wish to see another stick."
+  well_spoken = "The geese agree that he's remarkably well spoken, for a turtle."
+  barely = "He made it by the skin of his beak. Nobody mentions the flight again."
+  (wrong_turns, is_mouth_open, grip, remark) = each(
+    (1, true, 5, well_spoken),
+    (2, false, 4, aching),
+    (3, false, 2, aching),
+    (3, true, 1, barely),
+  )
+  var player = on_seed_5()
+  for _ in 0..wrong_turns { player.fly("boat") }
+  player.finish_leg(if is_mouth_open { with_clear(:ship, :sh) } else { "ship" })
+  player.fly_to(:home)
+  expect player.screen.contains("{grip} of 8 grip") and player.screen.contains(remark)
 }
 
 test "a wrong turn is a slip, even after he has eaten his way back to 8 grip" {

@@ -224,6 +224,8 @@ const caption_row = 14
 const panel_row = 16
 const chart_row = 20
 
+pub fn Player.top_row(self) -> Text { @screen.lines()[0] }
+
 // The rows under the panel's heading, as one line.
 pub fn Player.panel(self) -> Text { @screen.lines()[panel_row..chart_row].join(" ") }
 
@@ -231,15 +233,21 @@ pub fn Player.line_shown(self) -> Text {
   @screen.lines()[panel_row].trim().trim_prefix("He means").trim()
 }
 
-// What the verdict says under this thing, such as "fits" or "2 off".
-pub fn Player.fit_shown(self, thing: Thing) -> Text {
+// What the verdict says under this thing, such as "1 mi, fits" or "3 mi, 2 off".
+pub fn Player.caption_under(self, thing: Thing) -> Text {
   :verdict(turn, _) = @app.stage else panic("there's no verdict")
   landscape = turn.place.landscape(@app.journey.legs[turn.leg_index])
   position =
     landscape.view().find_where(landmark => landmark.thing == thing) else panic("not in view")
   middle = scene.column_of(landscape, position)
-  caption = @screen.lines()[caption_row].pad_end(scene.width)[middle - 8..middle + 8]
-  caption.trim().trim_prefix("{position + 1} mi, ")
+  caption = @screen.lines()[caption_row].pad_end(scene.width)[middle - 8..middle + 8].trim()
+  expect caption.starts_with("{position + 1} mi, ")
+  caption
+}
+
+// The caption without its distance.
+pub fn Player.fit_shown(self, thing: Thing) -> Text {
+  @caption_under(thing).cut_text(", ").1 else panic("a caption has two parts")
 }
 
 // Whether the screen says that his voice is back. It never says just half of that.

@@ -93,6 +93,19 @@ test "a wrong turn ends a side trip, with its costs, its reason and what would h
   expect player.screen.contains("Leg 4 of 12") and player.screen.contains("Send the geese")
 }
 
+test "where a word has a sound twice, the hint says which, and following it wins the berry" {
+  var player = Player.new(94, ["ship", "green", "rose", "damp"])
+  player.fly_to(:side_trip_after(4))
+  var other = player.fork()
+  player.say("tent")
+  expect player.screen.contains("flew to the wet white horse") and player.screen.contains("Grip 6")
+  expect player.screen.contains("“tent” with its first “t” clear would have won the berry.")
+
+  other.say(with_clear(:tent, :t))
+  expect other.screen.contains("out came “Temg”") and other.screen.contains("He wins a berry!")
+  expect other.screen.contains("Berries 1  Grip 7")
+}
+
 test "a side trip can drop him, and the ending says what would have worked" {
   var player = at_duck(grip: 2)
   player.say(each("duck", with_clear(:duck, :d)))

@@ -25,6 +25,18 @@ test "the geese hear goat for boat, and he tries the same leg again" {
   expect player.screen.contains("Leg 1 of 12")
 }
 
+test "a decoy that fits better is said to, and each landmark shows how well it fit" {
+  var player = on_seed_5()
+  player.take_off("kid")
+  expect player.screen.contains("The geese are listening") and player.screen.contains("Enter skip")
+  player.skip_flight()
+  expect player.screen.contains("flew to the calm white goat")
+  expect player.screen.contains("It was the better fit. The swerve back costs 2 grip.")
+  expect player.caption_under(:goat) == "1 mi, fits"
+  expect player.caption_under(:tent) == "2 mi, 2 off"
+  expect player.caption_under(:boat) == "3 mi, 1 off"
+}
+
 test "a wrong turn that drops him costs the last of his grip" {
   (grip, is_mouth_open) = each((1, false), (2, true), (2, false))
   var player = on_seed_5()
