@@ -1,10 +1,11 @@
 // Lays out the screen: the journey so far, the landscape, the turtle's words, and the keys.
 import extra/term_ui as ui
 import extra/tui { Frame, Style }
-import ./app { App, Notice, Stage }
-import ./journey { Place, full_grip }
+import ./app { App, Notice }
+import ./journey { Journey, Place, Turn, full_grip }
 import ./route
 import ./scene { width }
+import ./side_trip { SideTrip }
 import ./sky
 import ./sound { Blur, Sound }
 import ./speech { Phrase }
@@ -84,79 +85,15 @@ fn draw_rules(edit page: Frame, beat: Size) {
   scene.put_centered(edit page, width / 2, keys_row, "Press any key", muted)
 }
 
+// Each of the screens below draws its own top row, picture, panel and keys.
 fn draw_game(edit page: Frame, app: App) {
-  leg_index = match app.stage {
-    :flight(turn, _, _) | :verdict(turn, _) => turn.leg_index
-    :typing | :camp | :ending => min(app.journey.legs_done, app.journey.legs.size - 1)
-  }
-
-  place = match app.stage {
-    :flight(turn, _, _) | :verdict(turn, _) => turn.place
-    :typing | :camp | :ending => app.journey.place
-  }
-
-  leg = app.journey.legs[leg_index]
-  landscape = place.landscape(leg)
-  var picture = Frame.new((width, scene.height))
-  if app.stage is not :camp | :ending { scene.draw_landscape(edit picture, landscape) }
-  if place is :side_trip(_) and is_berry_in_sight(app.stage) {
-    scene.draw_berry(edit picture, landscape)
-  }
-
   match app.stage {
-    :typing => {
-      sky.draw_flyers(edit picture, width / 2, app.beat)
-      draw_rule(edit page, panel_row, story.task(leg, place), accent)
-      draw_draft(edit page, app)
-      if app.has_voice_back {
-        for row, line in story.voice_is_back { picture.put(voice_column, 1 + row, line, good) }
-      }
-
-      keys = "Enter say it   ←→ pick one clear sound"
-      if place is :side_trip(_) {
-        for row, line in story.side_trip_terms { picture.put(1, 1 + row, line, accent) }
-        draw_keys(edit page, "{keys}   Tab pass it up")
-      } else {
-        draw_keys(edit page, keys)
-      }
-    }
-    :flight(turn, _, _) => {
-      sky.draw_flight(
-        edit picture,
-        turn.phrase,
-        scene.column_of(landscape, turn.destination),
-        app.beat,
-      )
-      draw_rule(edit page, panel_row, "The geese are listening", plain)
-      draw_keys(edit page, "Enter skip")
-    }
-    :verdict(turn, _) => {
-      face = if turn.is_right { "(^=^)" } else { "(O=O)" }
-      sky.draw_flyers(edit picture, scene.column_of(landscape, turn.destination), app.beat, face)
-      scene.draw_mismatches(edit picture, landscape, turn.phrase.mumble())
-      draw_passage(edit page, story.verdict(leg, turn, app.journey.grip), turn.is_right)
-      draw_keys(edit page, "Enter go on")
-    }
-    :camp => {
-      sky.draw_camp(edit picture, app.journey.berries, app.beat)
-      draw_passage(edit page, story.camp, is_good: true)
-      if app.notice is some(notice) { draw_complaint(edit page, notice) }
-      draw_keys(edit page, "e eat a berry   Tab fly on")
-    }
-    :ending => {
-      is_home = app.journey.status() is :home
-      sky.draw_ending(edit picture, is_home, app.beat)
-      draw_passage(edit page, story.ending(app.journey), is_home)
-      draw_keys(edit page, "Tab new journey")
-    }
-  }
-
-  page.put_frame(0, scene_row, picture)
-  draw_progress(edit page, leg_index, place)
-  if app.stage is :flight(_, grip_before, berries_before) {
-    draw_grip_and_berries(edit page, grip_before, berries_before)
-  } else {
-    draw_grip_and_berries(edit page, app.journey.grip, app.journey.berries)
+    :typing if app.journey.place is :side_trip(trip) => draw_side_trip(edit page, app, trip)
+    :typing => draw_leg(edit page, app)
+    :flight(turn, grip, berries) => draw_flight(edit page, app, turn, grip, berries)
+    :verdict(turn, _) => draw_verdict(edit page, app, turn)
+    :camp => draw_camp(edit page, app)
+    :ending => draw_ending(edit page, app)
   }
 
   draw_chart(edit page)
@@ -164,9 +101,112 @@ fn draw_game(edit page: Frame, app: App) {
   page.put(width - 2 - seed.size, chart_row, seed, muted)
 }
 
-// A side trip's berry stays on its landmark until the verdict says that he has won it.
-fn is_berry_in_sight(stage: Stage) -> Bool {
-  if stage is :verdict(turn, _) { not turn.is_right } else { stage is not :ending }
+const typing_keys = "Enter say it   ←→ pick one clear sound"
+
+fn draw_leg(edit page: Frame, app: App) {
+  draw_top_row(edit page, app.journey)
+  draw_picture(edit page, (edit picture) => {
+    scene.draw_landscape(edit picture, app.journey.leg().landscape)
+    sky.draw_flyers(edit picture, width / 2, app.beat)
+    if app.has_voice_back {
+      draw_in_sky(edit picture, voice_column, story.voice_is_back, good)
+    }
+  })
+
+  draw_draft(edit page, app)
+  draw_keys(edit page, typing_keys)
+}
+
+fn draw_side_trip(edit page: Frame, app: App, trip: SideTrip) {
+  draw_top_row(edit page, app.journey)
+  draw_picture(edit page, (edit picture) => {
+    scene.draw_landscape(edit picture, trip.landscape)
+    scene.draw_berry(edit picture, trip.landscape)
+    sky.draw_flyers(edit picture, width / 2, app.beat)
+    draw_in_sky(edit picture, 1, story.side_trip_terms, accent)
+    if app.has_voice_back {
+      draw_in_sky(edit picture, voice_column, story.voice_is_back, good)
+    }
+  })
+
+  draw_draft(edit page, app)
+  draw_keys(edit page, "{typing_keys}   Tab pass it up")
+}
+
+// It shows what he had before the flight, so as not to give the verdict away.
+fn draw_flight(edit page: Frame, app: App, turn: Turn, grip_before: Size, berries_before: Size) {
+  draw_progress(edit page, turn.leg_index, turn.place)
+  draw_grip_and_berries(edit page, grip_before, berries_before)
+
+  landscape = turn.place.landscape(app.journey.legs[turn.leg_index])
+  destination = scene.column_of(landscape, turn.destination)
+  draw_picture(edit page, (edit picture) => {
+    scene.draw_landscape(edit picture, landscape)
+    if turn.place is :side_trip(_) { scene.draw_berry(edit picture, landscape) }
+    sky.draw_flight(edit picture, turn.phrase, destination, app.beat)
+  })
+
+  draw_rule(edit page, panel_row, "The geese are listening", plain)
+  draw_keys(edit page, "Enter skip")
+}
+
+// It shows where he spoke, though the journey may have moved on from there.
+fn draw_verdict(edit page: Frame, app: App, turn: Turn) {
+  draw_progress(edit page, turn.leg_index, turn.place)
+  draw_grip_and_berries(edit page, app.journey.grip, app.journey.berries)
+
+  leg = app.journey.legs[turn.leg_index]
+  landscape = turn.place.landscape(leg)
+  destination = scene.column_of(landscape, turn.destination)
+  face = if turn.is_right { "(^=^)" } else { "(O=O)" }
+  draw_picture(edit page, (edit picture) => {
+    scene.draw_landscape(edit picture, landscape)
+    if turn.place is :side_trip(_) and not turn.is_right {
+      scene.draw_berry(edit picture, landscape)
+    }
+
+    sky.draw_flyers(edit picture, destination, app.beat, face)
+    scene.draw_mismatches(edit picture, landscape, turn.phrase.mumble())
+  })
+
+  draw_passage(edit page, story.verdict(leg, turn, app.journey.grip), is_good: turn.is_right)
+  draw_keys(edit page, "Enter go on")
+}
+
+fn draw_camp(edit page: Frame, app: App) {
+  draw_top_row(edit page, app.journey)
+  draw_picture(
+    edit page,
+    (edit picture) => sky.draw_camp(edit picture, app.journey.berries, app.beat),
+  )
+  draw_passage(edit page, story.camp, is_good: true)
+  if app.notice is some(notice) { draw_complaint(edit page, notice) }
+  draw_keys(edit page, "e eat a berry   Tab fly on")
+}
+
+fn draw_ending(edit page: Frame, app: App) {
+  is_home = app.journey.status() is :home
+  draw_top_row(edit page, app.journey)
+  draw_picture(edit page, (edit picture) => sky.draw_ending(edit picture, is_home, app.beat))
+  draw_passage(edit page, story.ending(app.journey), is_good: is_home)
+  draw_keys(edit page, "Tab new journey")
+}
+
+// The picture has a frame of its own, so that nothing in it spills onto the other rows.
+fn draw_picture(edit page: Frame, draw: fn(edit Frame)) {
+  var picture = Frame.new((width, scene.height))
+  draw(edit picture)
+  page.put_frame(0, scene_row, picture)
+}
+
+fn draw_in_sky(edit picture: Frame, column: Int, lines: [Str], style: Style) {
+  for row, line in lines { picture.put(column, 1 + row, line, style) }
+}
+
+// Shows where he is now. At home, that's still the last leg.
+fn draw_top_row(edit page: Frame, journey: Journey) {
+  draw_progress(edit page, min(journey.legs_done, journey.legs.size - 1), journey.place)
+  draw_grip_and_berries(edit page, journey.grip, journey.berries)
 }
 
 fn draw_progress(edit page: Frame, leg_index: Size, place: Place) {
@@ -203,6 +243,7 @@ fn draw_passage(edit page: Frame, passage: Passage, is_good: Bool) {
 const draft_column = 15
 
 fn draw_draft(edit page: Frame, app: App) {
+  draw_rule(edit page, panel_row, story.task(app.journey.leg(), app.journey.place), accent)
   for row, label in ["He means", "Its sounds", "Geese hear"] {
     page.put(3, panel_row + 1 + row, label, muted)
   }
