@@ -14,13 +14,45 @@ import ./story { Passage }
 const beat_length = 80ms
 
 const height = 24
+const middle = width / 2
+
+// The game's rows, from the top. The panel and the chart each start with a heading.
+const top_row = 0
 const scene_row = 1
 const panel_row = scene_row + scene.height
 const chart_row = 20
-const keys_row = 23
+const keys_row = height - 1
 
-// The sky to the right of the geese is empty, since a side trip's terms go on their left.
+// Text starts at the margin. A heading's line runs on for a little before it.
+const margin = 3
+const heading_inset = 2
+
+// The columns of the top row.
+const country_column = 1
+const place_column = 16
+const marks_column = 30
+const berries_column = 45
+const grip_column = 56
+
+// In the picture, a side trip's terms go to the left of the geese, and the notice that his voice is
+// back goes to their right.
+const sky_text_row = 1
+const terms_column = 1
 const voice_column = 56
+
+// The panel, while he types. Its last row is for a cost or a complaint.
+const line_row = panel_row + 1
+const sounds_row = panel_row + 2
+const noises_row = panel_row + 3
+const message_row = panel_row + 4
+const draft_column = 15
+
+const chart_columns: [Int; 4] = [margin, 22, 47, 62]
+
+// The rules take the whole page, under the geese and the title.
+const title_row = 4
+const rules_row = 6
+const rules_column = 2
 
 const plain = Style {}
 const muted = Style { dim: true }
@@ -69,7 +101,7 @@ fn page_of(app: App) -> Frame {
     some(:rules) => draw_rules(edit page, app.beat)
     some(:quit_question) => {
       draw_game(edit page, app)
-      page.put(3, keys_row, story.quit_question.pad_end(width), bad)
+      page.put(margin, keys_row, story.quit_question.pad_end(width), bad)
     }
   }
 
@@ -77,12 +109,12 @@ fn page_of(app: App) -> Frame {
 }
 
 fn draw_rules(edit page: Frame, beat: Size) {
-  var banner = Frame.new((width, 4))
-  sky.draw_flyers(edit banner, width / 2, beat)
+  var banner = Frame.new((width, title_row))
+  sky.draw_flyers(edit banner, middle, beat)
   page.put_frame(0, 0, banner)
-  scene.put_centered(edit page, width / 2, 4, "TURTLE WITH HIS MOUTH FULL", accent)
-  for row, line in story.rules.lines() { page.put(2, 6 + row, line, plain) }
-  scene.put_centered(edit page, width / 2, keys_row, "Press any key", muted)
+  scene.put_centered(edit page, middle, title_row, "TURTLE WITH HIS MOUTH FULL", accent)
+  for row, line in story.rules.lines() { page.put(rules_column, rules_row + row, line, plain) }
+  scene.put_centered(edit page, middle, keys_row, "Press any key", muted)
 }
 
 // Each of the screens below draws its own top row, picture, panel and keys.
@@ -98,7 +130,7 @@ fn draw_game(edit page: Frame, app: App) {
 
   draw_chart(edit page)
   seed = " seed {app.seed} "
-  page.put(width - 2 - seed.size, chart_row, seed, muted)
+  page.put(width - heading_inset - seed.size, chart_row, seed, muted)
 }
 
 const typing_keys = "Enter say it   ←→ pick one clear sound"
@@ -107,7 +139,7 @@ fn draw_leg(edit page: Frame, app: App) {
   draw_top_row(edit page, app.journey)
   draw_picture(edit page, (edit picture) => {
     scene.draw_landscape(edit picture, app.journey.leg().landscape)
-    sky.draw_flyers(edit picture, width / 2, app.beat)
+    sky.draw_flyers(edit picture, middle, app.beat)
     if app.has_voice_back {
       draw_in_sky(edit picture, voice_column, story.voice_is_back, good)
     }
@@ -122,8 +154,8 @@ fn draw_side_trip(edit page: Frame, app: App, trip: SideTrip) {
   draw_picture(edit page, (edit picture) => {
     scene.draw_landscape(edit picture, trip.landscape)
     scene.draw_berry(edit picture, trip.landscape)
-    sky.draw_flyers(edit picture, width / 2, app.beat)
-    draw_in_sky(edit picture, 1, story.side_trip_terms, accent)
+    sky.draw_flyers(edit picture, middle, app.beat)
+    draw_in_sky(edit picture, terms_column, story.side_trip_terms, accent)
     if app.has_voice_back {
       draw_in_sky(edit picture, voice_column, story.voice_is_back, good)
     }
@@ -146,7 +178,7 @@ fn draw_flight(edit page: Frame, app: App, turn: Turn, grip_before: Size, berrie
     sky.draw_flight(edit picture, turn.phrase, destination, app.beat)
   })
 
-  draw_rule(edit page, panel_row, "The geese are listening", plain)
+  draw_heading(edit page, panel_row, "The geese are listening", plain)
   draw_keys(edit page, "Enter skip")
 }
 
@@ -200,7 +232,7 @@ fn draw_picture(edit page: Frame, draw: fn(edit Frame)) {
 }
 
 fn draw_in_sky(edit picture: Frame, column: Int, lines: [Str], style: Style) {
-  for row, line in lines { picture.put(column, 1 + row, line, style) }
+  for row, line in lines { picture.put(column, sky_text_row + row, line, style) }
 }
 
 // Shows where he is now. At home, that's still the last leg.
@@ -216,39 +248,37 @@ fn draw_progress(edit page: Frame, leg_index: Size, place: Place) {
     :camp => "Camp"
   }
 
-  page.put(1, 0, route.country_of(leg_index).title, Style { bold: true })
-  page.put(16, 0, label, plain)
-  page.put(30, 0, "●".repeat(leg_index), good)
+  page.put(country_column, top_row, route.country_of(leg_index).title, Style { bold: true })
+  page.put(place_column, top_row, label, plain)
+  page.put(marks_column, top_row, "●".repeat(leg_index), good)
   if place is :leg { page.append("●", accent) } else { page.append("·", muted) }
   page.append("·".repeat(route.leg_count - leg_index - 1), muted)
 }
 
 fn draw_grip_and_berries(edit page: Frame, grip: Size, berries: Size) {
-  page.put(45, 0, "Berries {berries}", plain)
-  page.put(56, 0, "Grip {grip} ", plain)
+  page.put(berries_column, top_row, "Berries {berries}", plain)
+  page.put(grip_column, top_row, "Grip {grip} ", plain)
   page.append("█▌".repeat(grip), if grip > 4 { good } else if grip > 2 { accent } else { bad })
   page.append("· ".repeat(full_grip - grip), muted)
 }
 
-fn draw_rule(edit page: Frame, row: Int, title: Str, style: Style) {
+fn draw_heading(edit page: Frame, row: Int, title: Str, style: Style) {
   page.put(0, row, "─".repeat(width), muted)
-  page.put(2, row, " {title} ", style)
+  page.put(heading_inset, row, " {title} ", style)
 }
 
 fn draw_passage(edit page: Frame, passage: Passage, is_good: Bool) {
-  draw_rule(edit page, panel_row, passage.heading, if is_good { good } else { bad })
-  for row, line in passage.lines { page.put(3, panel_row + 1 + row, line, plain) }
+  draw_heading(edit page, panel_row, passage.heading, if is_good { good } else { bad })
+  for row, line in passage.lines { page.put(margin, panel_row + 1 + row, line, plain) }
 }
 
-const draft_column = 15
-
 fn draw_draft(edit page: Frame, app: App) {
-  draw_rule(edit page, panel_row, story.task(app.journey.leg(), app.journey.place), accent)
-  for row, label in ["He means", "Its sounds", "Geese hear"] {
-    page.put(3, panel_row + 1 + row, label, muted)
-  }
+  draw_heading(edit page, panel_row, story.task(app.journey.leg(), app.journey.place), accent)
+  page.put(margin, line_row, "He means", muted)
+  page.put(margin, sounds_row, "Its sounds", muted)
+  page.put(margin, noises_row, "Geese hear", muted)
 
-  page.put(draft_column, panel_row + 1, app.draft.text, Style { bold: true })
+  page.put(draft_column, line_row, app.draft.text, Style { bold: true })
   page.append(" ", Style { reverse: true })
 
   phrase = app.draft.preview()
@@ -259,12 +289,12 @@ fn draw_draft(edit page: Frame, app: App) {
   if complaint is some(notice) {
     draw_complaint(edit page, notice)
   } else if phrase.clear is not none {
-    page.put(3, panel_row + 4, story.open_mouth_warning, accent)
+    page.put(margin, message_row, story.open_mouth_warning, accent)
   }
 }
 
 fn draw_complaint(edit page: Frame, notice: Notice) {
-  page.put(3, panel_row + 4, story.complaint(notice), bad)
+  page.put(margin, message_row, story.complaint(notice), bad)
 }
 
 // Lines up each sound with the noise that it becomes.
@@ -275,8 +305,8 @@ fn draw_sounds(edit page: Frame, phrase: Phrase) {
     for index, noise in mumble.words[at] {
       is_clear = noise is :clear(_)
       sound = word.sounds[index].name
-      page.put(column, panel_row + 2, sound, Style { reverse: is_clear })
-      page.put(column, panel_row + 3, noise.spelling(), if is_clear { accent } else { blurred })
+      page.put(column, sounds_row, sound, Style { reverse: is_clear })
+      page.put(column, noises_row, noise.spelling(), if is_clear { accent } else { blurred })
       column += max(sound.size, noise.spelling().size) + 1
     }
 
@@ -284,22 +314,22 @@ fn draw_sounds(edit page: Frame, phrase: Phrase) {
   }
 
   if not phrase.words.is_empty() {
-    page.put(column, panel_row + 3, "“{mumble.spelling()}”", blurred)
+    page.put(column, noises_row, "“{mumble.spelling()}”", blurred)
   }
 }
 
 fn draw_chart(edit page: Frame) {
-  draw_rule(edit page, chart_row, "What the stick does to his sounds", muted)
+  draw_heading(edit page, chart_row, "What the stick does to his sounds", muted)
   groups: [[Blur; 4]; 2] = [[:g, :sh, :m, :w], [:i, :oo, :e, :u]]
   for row, blurs in groups {
-    for place, blur in blurs {
+    for at, blur in blurs {
       sounds = Sound.all.filter(sound => sound.blur == blur).map(sound => sound.name).join(" ")
-      page.put([3, 22, 47, 62][place], chart_row + 1 + row, "{sounds} → ", plain)
+      page.put(chart_columns[at], chart_row + 1 + row, "{sounds} → ", plain)
       page.append(blur.name, blurred)
     }
   }
 }
 
 fn draw_keys(edit page: Frame, keys: Str) {
-  page.put(3, keys_row, "{keys}   ? rules   Esc quit", muted)
+  page.put(margin, keys_row, "{keys}   ? rules   Esc quit", muted)
 }
