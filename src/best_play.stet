@@ -24,11 +24,11 @@ pub fn win_every_berry(edit journey: Journey) {
     invariant journey.berries == side_trips_behind(journey) and journey.grip == 8 - journey.berries
 
     fly_next_leg(edit journey)
-    if journey.place is :side_trip(_) { _ = journey.say(journey.answer()) }
+    if journey.place is :side_trip(_) { _ = journey.say(journey.open_way()) }
   }
 }
 
 fn fly_next_leg(edit journey: Journey) {
   journey.fly_on()
-  _ = journey.say(journey.answer())
+  _ = journey.say(journey.open_way())
 }

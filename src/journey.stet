@@ -60,8 +60,8 @@ pub data Turn {
   // A position in the landscape's view.
   destination: Size,
   is_right: Bool,
-  // One way that he could have got there.
-  answer: Phrase,
+  // One way that he wasn't too hoarse for, to offer as a hint.
+  open_way: Phrase,
   // Whether it brought him to a side trip that he's too weak for.
   misses_side_trip: Bool = false,
 }
@@ -125,20 +125,21 @@ pub fn Place.landscape(self, leg: Leg) -> read Landscape {
 
 // How many words he has the breath for.
 pub fn Place.breath(self, leg: Leg) -> Size {
-  claim result == if self is :side_trip(_) { 1 } else { leg.safe_words.size }
+  claim result == if self is :side_trip(_) { 1 } else { leg.planned_way.words.size }
 
   if self is :side_trip(_) { side_trip.breath } else { leg.breath() }
 }
 
+// A way is a line of the target's own words that gets there, with his mouth shut on a leg, or with
+// one clear sound on a side trip.
 spec fn Place.is_way(self, leg: Leg, phrase: Phrase) -> Bool {
   if self is :side_trip(trip) { trip.is_way(phrase) } else { leg.is_way(phrase) }
 }
 
-// The way that the landscape was laid out with.
 fn Place.planned_way(self, leg: Leg) -> Phrase {
   claim @is_way(leg, result)
 
-  if self is :side_trip(trip) { trip.answer } else { Phrase { words: leg.safe_words } }
+  if self is :side_trip(trip) { trip.planned_way } else { leg.planned_way }
 }
 
 pub spec fn has_hoarse_word(journey: Journey, words: [Word]) -> Bool {
@@ -176,7 +177,7 @@ fn Journey.open_ways(self) -> List<Phrase> {
 }
 
 // One way that he isn't too hoarse for.
-pub fn Journey.answer(self) -> Phrase {
+pub fn Journey.open_way(self) -> Phrase {
   require @legs_done < @legs.size
   claim is_open_way(self, result)
 
@@ -189,7 +190,7 @@ pub fn Journey.has_voice_back(self) -> Bool {
   require @legs_done < @legs.size
   claim result == not has_fresh_way(self)
 
-  @first_hoarse_word(@answer()) is not none
+  @first_hoarse_word(@open_way()) is not none
 }
 
 fn can_open_mouth(grip: Size) -> Bool { grip > clear_sound_cost }
@@ -241,7 +242,7 @@ pub spec fn is_after_turn(before: Journey, turn: Turn, after: Journey) -> Bool {
     and turn.place == before.place
     and turn.destination == landscape.destination(turn.phrase)
     and turn.is_right == (turn.destination == landscape.target_position())
-    and is_open_way(before, turn.answer)
+    and is_open_way(before, turn.open_way)
     and turn.misses_side_trip == (is_trip_due and after.grip == 1)
     and has_same_route(before, after)
     and after.grip == before.grip - cost
@@ -315,7 +316,7 @@ pub fn Journey.say(edit self, phrase: Phrase) -> Turn {
     phrase,
     destination,
     is_right,
-    answer: @answer(),
+    open_way: @open_way(),
   }
 
   if phrase.clear is not none { @grip -= clear_sound_cost }

@@ -14,12 +14,12 @@ fn ship_or_punt(journey: Journey) -> Phrase {
   Phrase { words: [if journey.legs_done % 2 == 0 { :ship } else { :punt }] }
 }
 
-test "the answers get him home with all of his grip" {
+test "the open ways get him home with all of his grip" {
   seed = each(0..5)
   var journey = Journey.new(route.plan(seed), route.plan_side_trips(seed))
   for _ in 0..12 {
     journey.fly_on()
-    expect journey.say(journey.answer()).is_right
+    expect journey.say(journey.open_way()).is_right
   }
 
   expect journey.status() == :home and journey.grip == 8
@@ -69,7 +69,7 @@ test "the side trips come in order, after legs 2, 4, 5, 7, 8, 10 and 11, and eac
     _ = journey.say(ship_or_punt(journey))
     if journey.place is :side_trip(trip) {
       expect trip == journey.side_trips[legs_before.size]
-      expect journey.say(trip.answer).is_right and journey.place is :leg
+      expect journey.say(trip.planned_way).is_right and journey.place is :leg
       legs_before.push(journey.legs_done)
     }
 
@@ -101,14 +101,14 @@ test "whichever way he finishes a leg, he can win its side trip and finish the n
       var next = copy journey
       _ = next.say(way) catch :hoarse(_) { continue }
       if next.place is :side_trip(_) {
-        expect next.say(next.answer()).is_right and next.berries == 1
+        expect next.say(next.open_way()).is_right and next.berries == 1
       }
 
       grip = next.grip
-      expect next.say(next.answer()).is_right and next.grip == grip
+      expect next.say(next.open_way()).is_right and next.grip == grip
     }
 
-    expect journey.say(journey.answer()).is_right
+    expect journey.say(journey.open_way()).is_right
     journey.fly_on()
   }
 }

@@ -7,12 +7,14 @@ import ./word { Word }
 
 pub type Leg {
   pub readonly landscape: Landscape,
-  // One description that works with his mouth shut. There may be others.
-  pub readonly safe_words: List<Word>,
+  // The way that it was laid out with. There may be others.
+  pub readonly planned_way: Phrase,
 }
-  claim 1 <= @safe_words.size <= 2
-  claim every word in @safe_words { @landscape.target.words().has(word) }
-  claim every decoy in @landscape.decoys { tells_apart(@safe_words, @landscape.target, decoy) }
+  claim 1 <= @planned_way.words.size <= 2 and @planned_way.clear is none
+  claim every word in @planned_way.words { @landscape.target.words().has(word) }
+  claim every decoy in @landscape.decoys {
+    tells_apart(@planned_way.words, @landscape.target, decoy)
+  }
   claim @landscape.has_no_look_alike()
 
 // Whether the words, said with his mouth shut, fit the target better than the decoy.
@@ -21,36 +23,36 @@ pub spec fn tells_apart(words: [Word], target: Landmark, decoy: Landmark) -> Boo
   geese.total_mismatch(mumble, target) < geese.total_mismatch(mumble, decoy)
 }
 
-// Starts with the target alone in the landscape.
-pub fn Leg.new(target: Landmark, safe_words: [Word]) -> Leg {
-  require 1 <= safe_words.size <= 2, safe_words.all(word => target.words().has(word))
+// Starts with the target alone in the landscape, and these words as the planned way.
+pub fn Leg.new(target: Landmark, words: [Word]) -> Leg {
+  require 1 <= words.size <= 2, words.all(word => target.words().has(word))
   claim result.landscape.target == target
-    and result.safe_words == safe_words
+    and result.planned_way == Phrase { words }
     and result.landscape.decoys.is_empty()
 
-  Leg { landscape: Landscape { target, decoys: [] }, safe_words }
+  Leg { landscape: Landscape { target, decoys: [] }, planned_way: Phrase { words } }
 }
 
-// Puts the decoy beyond the others. Returns false, and changes nothing, if the safe words would no
-// longer work.
+// Puts the decoy beyond the others. Returns false, and changes nothing, if the planned way would no
+// longer get there.
 pub fn Leg.add_decoy(edit self, decoy: Landmark) -> Bool {
-  claim result == tells_apart(@safe_words, @landscape.target, decoy)
+  claim result == tells_apart(@planned_way.words, @landscape.target, decoy)
   claim @landscape.decoys
     == if result { old @landscape.decoys + [decoy] } else { old @landscape.decoys }
-  claim @landscape.target == old @landscape.target and @safe_words == old @safe_words
+  claim @landscape.target == old @landscape.target and @planned_way == old @planned_way
 
-  mumble = Phrase { words: @safe_words }.mumble()
+  mumble = @planned_way.mumble()
   if geese.mismatch(mumble, decoy) <= geese.mismatch(mumble, @landscape.target) { return false }
   @landscape.decoys.push(decoy)
   true
 }
 
 // How many words he has the breath for.
-pub fn Leg.breath(self) -> Size { @safe_words.size }
+pub fn Leg.breath(self) -> Size { @planned_way.words.size }
 
 // Whether it's a true description that he has the breath for, and gets there with his mouth shut.
 pub spec fn Leg.is_way(self, phrase: Phrase) -> Bool {
-  is_description(phrase, @landscape.target, @safe_words.size)
+  is_description(phrase, @landscape.target, @planned_way.words.size)
     and every decoy in @landscape.decoys { tells_apart(phrase.words, @landscape.target, decoy) }
 }
 
@@ -90,6 +92,6 @@ fn descriptions(landmark: Landmark, breath: Size) -> List<Phrase> {
 }
 
 pub proof fn safe_words_get_there(leg: Leg, phrase: Phrase) {
-  require phrase.words == leg.safe_words, phrase.clear is none
+  require phrase == leg.planned_way
   claim leg.landscape.is_solved_by(phrase)
 }

@@ -1,6 +1,6 @@
 const boat = Landmark { condition: :cold, color: :red, thing: :boat }
 
-test "a decoy may spoil the plain name, but not the safe words" {
+test "a decoy may spoil the plain name, but not the planned way" {
   var leg = Leg.new(boat, [:ship])
   goat = Landmark { condition: :calm, color: :white, thing: :goat }
   expect leg.add_decoy(goat)
@@ -12,7 +12,7 @@ test "a decoy may spoil the plain name, but not the safe words" {
   expect leg.landscape.destination(Phrase { words: [:ship] }) == leg.landscape.target_position()
 }
 
-test "the safe words work, whatever decoys are offered" (decoys: [Landmark; 8]) {
+test "the planned way gets there, whatever decoys are offered" (decoys: [Landmark; 8]) {
   var leg = Leg.new(boat, [:red, :boat])
   for decoy in decoys { _ = leg.add_decoy(decoy) }
   expect leg.landscape.view()[leg.landscape.destination(Phrase { words: [:red, :boat] })] == boat

@@ -194,7 +194,7 @@ fn tricky_side_trip(edit rng: Rng, thing: Thing, country: Country, attempts: Siz
     draft = draft_side_trip(edit rng, thing, country) else continue
 
     // The quickest test comes first, and the slowest last.
-    if safe_word_count(draft) == 0
+    if count_words_that_get_there(draft) == 0
         and is_hard_to_guess(draft)
         and SideTrip.of(draft) is some(trip) {
       return trip
@@ -204,7 +204,8 @@ fn tricky_side_trip(edit rng: Rng, thing: Thing, country: Country, attempts: Siz
   none
 }
 
-// Each decoy is the candidate that leaves the fewest safe words. Gives up if none of them belongs.
+// Each decoy is the candidate that leaves the fewest words that get there with his mouth shut.
+// Gives up if none of them belongs.
 fn draft_side_trip(edit rng: Rng, thing: Thing, country: Country) -> Landscape? {
   claim if result is some(draft) {
     draft.target.thing == thing and draft.decoys.size == country.decoy_count
@@ -222,7 +223,7 @@ fn draft_side_trip(edit rng: Rng, thing: Thing, country: Country) -> Landscape? 
     best = try options.min_by(decoy => {
       var extended = copy draft
       extended.decoys.push(decoy)
-      (safe_word_count(extended), shared_traits(decoy, target))
+      (count_words_that_get_there(extended), shared_traits(decoy, target))
     })
 
     draft.decoys.push(best)
@@ -231,10 +232,10 @@ fn draft_side_trip(edit rng: Rng, thing: Thing, country: Country) -> Landscape? 
   draft
 }
 
-// At most a third of the ways to open his mouth may get there.
+// At most a third of the choices of a word and a clear sound may get there.
 fn is_hard_to_guess(landscape: Landscape) -> Bool {
-  ways = side_trip.clear_ways(landscape.target)
-  3 * ways.count(way => landscape.is_solved_by(way)) <= ways.size
+  choices = side_trip.clear_descriptions(landscape.target)
+  3 * choices.count(phrase => landscape.is_solved_by(phrase)) <= choices.size
 }
 
 fn random_landmark(edit rng: Rng) -> Landmark {
@@ -260,30 +261,30 @@ fn is_puzzle(leg: Leg) -> Bool {
   claim if result { is_tricky(leg) }
 
   words = leg.landscape.target.words()
-  not is_safe([words[0]], leg.landscape)
-    and (leg.breath() == 1 or words.all(word => not is_safe([word], leg.landscape)))
+  not gets_there([words[0]], leg.landscape)
+    and (leg.breath() == 1 or words.all(word => not gets_there([word], leg.landscape)))
 }
 
-// How easy it is to hit on a safe description. Of the things that make it easy, the plain name
+// How easy it is to hit on a way. Of the things that make it easy, the plain name
 // counts most, then single words, and then pairs.
 fn ease(leg: Leg) -> (Bool, Int, Int) {
   words = leg.landscape.target.words()
   var pair_count = 0
   if leg.breath() > 1 {
     for at, first in words {
-      pair_count += words[..at].count(word => is_safe([first, word], leg.landscape))
+      pair_count += words[..at].count(word => gets_there([first, word], leg.landscape))
     }
   }
 
-  (is_safe([words[0]], leg.landscape), safe_word_count(leg.landscape), pair_count)
+  (gets_there([words[0]], leg.landscape), count_words_that_get_there(leg.landscape), pair_count)
 }
 
-fn safe_word_count(landscape: Landscape) -> Int {
-  landscape.target.words().count(word => is_safe([word], landscape))
+fn count_words_that_get_there(landscape: Landscape) -> Int {
+  landscape.target.words().count(word => gets_there([word], landscape))
 }
 
 // A quick way to tell whether words that are true of the target would lead the geese to it.
-fn is_safe(words: [Word], landscape: Landscape) -> Bool {
+fn gets_there(words: [Word], landscape: Landscape) -> Bool {
   claim if not result and words is [word] { misleads(word, landscape) }
 
   prove every word in words {

@@ -15,7 +15,7 @@ fn check_route(legs: [Leg]) {
   for leg in legs {
     words = leg.landscape.target.words()
     expect Set.of(leg.landscape.decoys.map(decoy => decoy.thing)).size == leg.landscape.decoys.size
-    expect reaches_target(leg.safe_words, leg)
+    expect reaches_target(leg.planned_way.words, leg)
     expect not reaches_target([words[0]], leg)
     if leg.breath() == 2 { expect not words.any(word => reaches_target([word], leg)) }
   }
@@ -43,7 +43,7 @@ test "seeds keep their journeys, and words said with his mouth shut keep their r
   for seed in 1..=20 {
     for leg in plan(seed) {
       record.add("{leg.landscape.view().map(landmark => landmark.name()).join(", ")}\n")
-      record.add("{leg.safe_words.map(word => word.name).join(" ")}\n")
+      record.add("{leg.planned_way.words.map(word => word.name).join(" ")}\n")
       for word in Word.all {
         phrase = Phrase { words: [word] }
         for landmark in leg.landscape.view() {
@@ -59,11 +59,11 @@ test "seeds keep their journeys, and words said with his mouth shut keep their r
     == "afdf0002ae9b5b1f864de1813d55fa5bdbf0f6ede94f597b24ca16549c178ae2"
 }
 
-test "the quick test for safe words agrees with the geese" {
+test "the quick test for words that get there agrees with the geese" {
   for leg in plan(9) {
     for first in leg.landscape.target.words() {
       for second in leg.landscape.target.words() {
-        expect is_safe([first, second], leg.landscape) == reaches_target([first, second], leg)
+        expect gets_there([first, second], leg.landscape) == reaches_target([first, second], leg)
       }
     }
   }
@@ -90,7 +90,7 @@ test "more than a third of the drafts are puzzles, for every target in every cou
   expect puzzle_count > 10
 }
 
-// Counts the ways to open his mouth that reach the target, and all that there are.
+// Counts the choices of a word and a clear sound that reach the target, and all that there are.
 fn count_clear_ways(landscape: Landscape) -> (Int, Int) {
   var wins = 0, total = 0
   for word in landscape.target.words() {

@@ -9,45 +9,48 @@ pub const breath = 1
 
 pub type SideTrip {
   pub readonly landscape: Landscape,
-  // One way to win it. There may be others.
-  pub readonly answer: Phrase,
+  // The way that it was laid out with. There may be others.
+  pub readonly planned_way: Phrase,
 }
   // No word in the vocabulary gets there with his mouth shut.
   claim every word: Word { not @landscape.is_solved_by(Phrase { words: [word] }) }
-  claim is_clear_way(@answer, @landscape.target) and @landscape.is_solved_by(@answer)
+  claim is_clear_description(@planned_way, @landscape.target)
+    and @landscape.is_solved_by(@planned_way)
   claim @landscape.has_no_look_alike()
 
 // Whether it's one of the landmark's own words, with one sound clear.
-pub spec fn is_clear_way(phrase: Phrase, landmark: Landmark) -> Bool {
+pub spec fn is_clear_description(phrase: Phrase, landmark: Landmark) -> Bool {
   phrase.words is [word] and landmark.words().has(word) and phrase.clear is not none
 }
 
-// Every way to pick one of the landmark's words and one clear sound.
-pub fn clear_ways(landmark: Landmark) -> List<Phrase> {
-  claim every phrase: Phrase { result.has(phrase) == is_clear_way(phrase, landmark) }
+// Each of the landmark's words with each of its sounds clear, whether or not that gets there.
+pub fn clear_descriptions(landmark: Landmark) -> List<Phrase> {
+  claim every phrase: Phrase { result.has(phrase) == is_clear_description(phrase, landmark) }
 
-  var ways = List<Phrase>()
+  var phrases = List<Phrase>()
   words = landmark.words()
   for at, word in words {
-    invariant every phrase in ways { is_clear_way(phrase, landmark) }
+    invariant every phrase in phrases { is_clear_description(phrase, landmark) }
     invariant every phrase: Phrase {
-      if is_clear_way(phrase, landmark) and words[..at].has(phrase.words[0]) { ways.has(phrase) }
+      if is_clear_description(phrase, landmark) and words[..at].has(phrase.words[0]) {
+        phrases.has(phrase)
+      }
     }
 
-    spec earlier = ways
+    spec earlier = phrases
     for sound in 0..word.sounds.size {
       invariant every phrase: Phrase {
         if earlier.has(phrase)
             or (phrase.words == [word] and phrase.clear is some(spot) and spot.sound < sound) {
-          ways.has(phrase)
+          phrases.has(phrase)
         }
       }
 
-      ways.push(Phrase { words: [word], clear: Spot { word: 0, sound } })
+      phrases.push(Phrase { words: [word], clear: Spot { word: 0, sound } })
     }
   }
 
-  ways
+  phrases
 }
 
 // Returns none if the landscape can be solved with his mouth shut, or can't with a clear sound.
@@ -56,17 +59,18 @@ pub fn SideTrip.of(landscape: Landscape) -> SideTrip? {
 
   prove every word: Word { Word.all.has(word) }
   if Word.all.any(word => landscape.is_solved_by(Phrase { words: [word] })) { return none }
-  answer = try clear_ways(landscape.target).first_where(way => landscape.is_solved_by(way))
-  SideTrip { landscape, answer }
+  planned_way =
+    try clear_descriptions(landscape.target).first_where(phrase => landscape.is_solved_by(phrase))
+  SideTrip { landscape, planned_way }
 }
 
 // Whether it wins the berry with one of the target's own words.
 pub spec fn SideTrip.is_way(self, phrase: Phrase) -> Bool {
-  is_clear_way(phrase, @landscape.target) and @landscape.is_solved_by(phrase)
+  is_clear_description(phrase, @landscape.target) and @landscape.is_solved_by(phrase)
 }
 
 pub fn SideTrip.ways(self) -> List<Phrase> {
   claim every phrase: Phrase { result.has(phrase) == @is_way(phrase) }
 
-  clear_ways(@landscape.target).filter(phrase => @landscape.is_solved_by(phrase))
+  clear_descriptions(@landscape.target).filter(phrase => @landscape.is_solved_by(phrase))
 }

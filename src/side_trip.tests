@@ -6,7 +6,7 @@ fn duck_behind(decoys: [Landmark]) -> Landscape { Landscape { target: duck, deco
 
 test "a landscape that needs a clear sound makes a side trip" {
   trip = SideTrip.of(duck_behind([dog, hill]))
-  expect trip?.answer == Phrase { words: [:duck], clear: Spot { word: 0, sound: 1 } }
+  expect trip?.planned_way == Phrase { words: [:duck], clear: Spot { word: 0, sound: 1 } }
 }
 
 test "one that can be solved with his mouth shut doesn't" {
@@ -20,9 +20,9 @@ test "nor does one where no clear sound helps" {
   expect SideTrip.of(duck_behind(decoys)) is none
 }
 
-test "each sound of each of a landmark's words is one way to open his mouth" {
+test "each sound of each of a landmark's words is one clear description" {
   tent = Landmark { condition: :hot, color: :red, thing: :tent }
-  expect clear_ways(tent).map(way => way.mumble().spelling()).join(" ")
+  expect clear_descriptions(tent).map(phrase => phrase.mumble().spelling()).join(" ")
     == "Temg gEmg geNg gemT Kemg gAmg geMg gemP Reg wEg weD Roosh wOHsh wooZ "
       + "Hug shOg shuT Dwi gRi gwEYE"
 }

@@ -78,7 +78,12 @@ pub fn verdict(leg: Leg, turn: Turn, grip_left: Size) -> Passage {
     if turn.place is :side_trip(_) {
       lines[0].add(" {cost}")  // This leaves a row for the berry.
     } else {
-      advice = if turn.is_right { " {quoted(turn.answer.words)} would have been free." } else { "" }
+      advice = if turn.is_right {
+        " {quoted(turn.open_way.words)} would have been free."
+      } else {
+        ""
+      }
+
       lines.push(cost + advice)
     }
   }
@@ -91,7 +96,7 @@ pub fn verdict(leg: Leg, turn: Turn, grip_left: Size) -> Passage {
   }
 
   if turn.place is :side_trip(_) {
-    lines.push(if turn.is_right { "He wins a berry!" } else { hint(turn.answer) })
+    lines.push(if turn.is_right { "He wins a berry!" } else { hint(turn.open_way) })
   }
 
   if turn.misses_side_trip {
@@ -101,10 +106,10 @@ pub fn verdict(leg: Leg, turn: Turn, grip_left: Size) -> Passage {
   Passage { heading: if turn.is_right { "Honk! Right on course" } else { "Wrong turn!" }, lines }
 }
 
-fn hint(answer: Phrase) -> Text {
-  spot = answer.clear else panic("a side trip's answer has a clear sound")
-  sound = sound_name(answer.words[spot.word], spot.sound)
-  "{quoted(answer.words)} with its {sound} clear would have won the berry."
+fn hint(way: Phrase) -> Text {
+  spot = way.clear else panic("a side trip's way has a clear sound")
+  sound = sound_name(way.words[spot.word], spot.sound)
+  "{quoted(way.words)} with its {sound} clear would have won the berry."
 }
 
 // A few words, such as tent, have the same sound twice.
@@ -126,11 +131,11 @@ pub const camp = Passage {
 
 pub fn ending(journey: Journey) -> Passage {
   if journey.status() is :fallen {
-    answer = journey.answer()
+    way = journey.open_way()
     advice = if journey.place is :side_trip(_) {
-      hint(answer)
+      hint(way)
     } else {
-      "{quoted(answer.words)} would have done it, as he now says very clearly."
+      "{quoted(way.words)} would have done it, as he now says very clearly."
     }
 
     return Passage {

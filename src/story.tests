@@ -24,7 +24,7 @@ test "a verdict fits its four rows of the screen" (
 
 test "a side trip's verdict fits too, whatever he says" {
   trip = each(side_trips)
-  leg = Leg.new(trip.landscape.target, trip.answer.words)
+  leg = Leg.new(trip.landscape.target, trip.planned_way.words)
   for word in Word.all {
     for sound in 0..word.sounds.size {
       phrase = Phrase { words: [word], clear: Spot { word: 0, sound } }
@@ -34,7 +34,7 @@ test "a side trip's verdict fits too, whatever he says" {
         phrase,
         destination: trip.landscape.destination(phrase),
         is_right: trip.landscape.is_solved_by(phrase),
-        answer: phrase,  // Any word and sound may turn up in a hint.
+        open_way: phrase,  // Any word and sound may turn up in a hint.
       }
 
       lines = verdict(leg, turn, 0).lines

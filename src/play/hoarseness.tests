@@ -145,7 +145,7 @@ fn too_hoarse_for_planned_way() -> Player {
   player.fly_to(:leg(11))
   player.finish_leg("jade bell")
   player.press(tab)
-  expect player.app.journey.leg().safe_words == [:wet, :jade]
+  expect player.app.journey.leg().planned_way.words == [:wet, :jade]
   player
 }
 
@@ -169,7 +169,7 @@ test "so is the word that would have won a berry, in the verdict and in the endi
   for _ in 0..3 { player.fly("goat") }
   player.finish_leg("hot rose")
   expect player.screen.contains("Grip 2")
-  expect player.app.journey.place is :side_trip(trip) and trip.answer.words == [:hot]
+  expect player.app.journey.place is :side_trip(trip) and trip.planned_way.words == [:hot]
 
   hint = "“dry” with its “d” clear would have won the berry."
   player.say("dry")

@@ -1,6 +1,5 @@
 // The keys that work anywhere, those that do nothing, and how terminals differ.
 import extra/tui
-import ../speech
 import ../story
 import ./player {
   Player, backspace, beat_length, enter, escape, keys_for, left, right, tab, with_clear,
@@ -99,7 +98,7 @@ test "whatever is pressed, only words, eating and Tab change his grip or his pla
     before = copy player.app.journey
     leg = before.legs[min(before.legs_done, 11)]
     pressed: Text = match move {
-      :planned_way => keys_for(speech.Phrase { words: leg.safe_words }) + whole_turn
+      :planned_way => keys_for(leg.planned_way) + whole_turn
       :other_word(at) => leg.landscape.target.words()[at % leg.landscape.target.words().size].name
       :keys(at) => keys[at % keys.size]
       :wait => ""

@@ -197,7 +197,7 @@ fn Player.is_at(self, stop: Stop) -> Bool {
 fn Player.next_line(self) -> Text { @lines.get(@app.journey.legs_done) else @open_way() }
 
 // The keys for a way from here that he isn't too hoarse for.
-pub fn Player.open_way(self) -> Text { keys_for(@app.journey.answer()) }
+pub fn Player.open_way(self) -> Text { keys_for(@app.journey.open_way()) }
 
 // Takes wrong turns on leg 1, where "boat" always leads to the goat, until he has this much grip.
 pub fn Player.turn_wrong_until(edit self, grip: Size) {
