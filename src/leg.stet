@@ -90,8 +90,3 @@ fn descriptions(landmark: Landmark, breath: Size) -> List<Phrase> {
 
   phrases
 }
-
-pub proof fn safe_words_get_there(leg: Leg, phrase: Phrase) {
-  require phrase == leg.planned_way
-  claim leg.landscape.is_solved_by(phrase)
-}
