@@ -1,7 +1,7 @@
 // What the player is doing, and what each key does about it. This knows nothing about the screen.
 // Times, such as `now`, are counted from the start of the program.
 import extra/tui { Key }
-import ./draft { Draft, UnknownWord, is_after_backspace, is_after_char, is_well_spelled, spells }
+import ./draft { Draft, is_after_backspace, is_after_char, is_well_spelled, spells }
 import ./journey {
   Journey, MealRefusal, Refusal, Turn, has_fresh_way, is_after_flying_on, is_after_meal,
   is_after_turn, is_open_way, is_setting_out, is_too_hoarse,
@@ -27,7 +27,7 @@ pub type Stage =
 pub type Cover = rules | quit_question
 
 // Why he just refused to say a direction, or to eat a berry.
-pub type Notice = unknown_word(Text) | refused(Refusal) | refused_meal(MealRefusal)
+pub type Complaint = unknown_word(Text) | refused(Refusal) | refused_meal(MealRefusal)
 
 pub type App {
   pub readonly seed: Int,
@@ -36,7 +36,7 @@ pub type App {
   // How long this stage has lasted. Only the animation depends on it.
   pub readonly beat: Size = 0,
   pub readonly draft: Draft = Draft.new(),
-  pub readonly notice: Notice? = none,
+  pub readonly complaint: Complaint? = none,
   // This is worked out as he's asked for a direction, since it's too slow to do for every frame.
   pub readonly has_voice_back: Bool,
   pub readonly cover: Cover? = :rules,
@@ -85,12 +85,12 @@ spec fn can_say(draft: Draft, journey: Journey) -> Bool {
 }
 
 // Why Enter would refuse the line as it stands, if it would.
-pub fn App.objection(self) -> Notice? {
+pub fn App.complaint_about_line(self) -> Complaint? {
   require @stage is :typing
   claim (result is none) == can_say(@draft, @journey)
 
-  phrase = @draft.phrase() catch e { return Notice.unknown_word(e.spelling) }
-  @journey.refusal(phrase).map(reason => Notice.refused(reason))
+  phrase = @draft.phrase() catch e { return Complaint.unknown_word(e.spelling) }
+  @journey.refusal(phrase).map(reason => Complaint.refused(reason))
 }
 
 pub fn App.press(edit self, key: Key, now: Duration) {
@@ -124,7 +124,7 @@ pub fn App.press(edit self, key: Key, now: Duration) {
       and @stage is :typing
       and @draft.text.is_empty()
       and @draft.clear is none
-      and @notice is none
+      and @complaint is none
   }
 
   claim if restarts {
@@ -200,7 +200,7 @@ fn App.play(edit self, key: Key, now: Duration) {
     :verdict(_, some(arrived_at)) if now - arrived_at < verdict_wait => {}
     :verdict(_, _) => if key is :enter { @begin(stage_after_verdict(@journey)) }
     :camp => match key {
-      :char('e' | 'E') => @journey.eat() catch reason { @notice = :refused_meal(reason) }
+      :char('e' | 'E') => @journey.eat() catch reason { @complaint = :refused_meal(reason) }
       :tab => @fly_on()
       else => {}
     }
@@ -238,7 +238,7 @@ fn App.fly_on(edit self) {
   @stage = :typing
   @beat = 0
   @draft = Draft.new()
-  @notice = none
+  @complaint = none
 }
 
 fn App.edit_draft(edit self, key: Key) {
@@ -247,7 +247,7 @@ fn App.edit_draft(edit self, key: Key) {
   // This leaves out the geese's sum over a word or two, and their recursion over one syllable.
   claim never panics except [prelude.Slice.sum, "deep recursion"]
 
-  @notice = none
+  @complaint = none
   match key {
     :char(char) => @draft.type_char(char)
     :backspace => @draft.backspace()
@@ -264,12 +264,8 @@ fn App.speak(edit self) {
 
   grip_before = @journey.grip
   berries_before = @journey.berries
-  turn = @journey.say(@draft.phrase()) catch e {
-    @notice = match e {
-      UnknownWord(word) => Notice.unknown_word(word.spelling)
-      Refusal(reason) => Notice.refused(reason)
-    }
-
+  turn = @journey.say(@draft.phrase()) catch _ {
+    @complaint = @complaint_about_line()
     return
   }
 

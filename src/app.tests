@@ -20,9 +20,9 @@ fn after(keys: Str) -> App {
 
 test "a refused direction can be mended, and what's said is the mended line" {
   var app = after("Shop\r")
-  expect app.notice == :unknown_word("shop") and app.draft.text == "shop"
+  expect app.complaint == :unknown_word("shop") and app.draft.text == "shop"
   app.type_in("##ip>>\r")
-  expect app.notice is none
+  expect app.complaint is none
   expect app.stage is :flight(turn, 8, 0)
     and turn.phrase.words == [:ship]
     and turn.phrase.mumble().spelling() == "shIg"

@@ -1,5 +1,5 @@
 // The sentences that tell the player what has happened.
-import ./app { Notice }
+import ./app { Complaint }
 import ./geese
 import ./journey {
   Journey, Place, Turn, clear_sound_cost, full_grip, grip_per_berry, wrong_turn_cost,
@@ -51,8 +51,8 @@ pub const voice_is_back: [Str; 2] = ["His voice is back here.", "He may repeat a
 pub const open_mouth_warning =
   "He will open his mouth for that sound, and lose {clear_sound_cost} grip."
 
-pub fn complaint(notice: Notice) -> Text {
-  match notice {
+pub fn complaint_text(complaint: Complaint) -> Text {
+  match complaint {
     :unknown_word(spelling) => "Use the words under the landmarks. He doesn't know “{spelling}”."
     :refused(:silent) => "The geese are waiting. Type a word first."
     :refused(:out_of_breath) => "He hasn't the breath for that many words."

@@ -1,7 +1,7 @@
 // Lays out the screen: the journey so far, the landscape, the turtle's words, and the keys.
 import extra/term_ui as ui
 import extra/tui { Frame, Style }
-import ./app { App, Notice }
+import ./app { App, Complaint }
 import ./journey { Journey, Place, Turn, full_grip }
 import ./route
 import ./scene { width }
@@ -212,7 +212,7 @@ fn draw_camp(edit page: Frame, app: App) {
     (edit picture) => sky.draw_camp(edit picture, app.journey.berries, app.beat),
   )
   draw_passage(edit page, story.camp, is_good: true)
-  if app.notice is some(notice) { draw_complaint(edit page, notice) }
+  if app.complaint is some(complaint) { draw_complaint(edit page, complaint) }
   draw_keys(edit page, "e eat a berry   Tab fly on")
 }
 
@@ -285,16 +285,16 @@ fn draw_draft(edit page: Frame, app: App) {
   draw_sounds(edit page, phrase)
 
   // Once a sound is picked, the line is finished, since any edit would drop that choice.
-  complaint = if phrase.clear is none { app.notice } else { app.objection() }
-  if complaint is some(notice) {
-    draw_complaint(edit page, notice)
+  shown = if phrase.clear is none { app.complaint } else { app.complaint_about_line() }
+  if shown is some(complaint) {
+    draw_complaint(edit page, complaint)
   } else if phrase.clear is not none {
     page.put(margin, message_row, story.open_mouth_warning, accent)
   }
 }
 
-fn draw_complaint(edit page: Frame, notice: Notice) {
-  page.put(margin, message_row, story.complaint(notice), bad)
+fn draw_complaint(edit page: Frame, complaint: Complaint) {
+  page.put(margin, message_row, story.complaint_text(complaint), bad)
 }
 
 // Lines up each sound with the noise that it becomes.

@@ -80,6 +80,7 @@ test "what the screen says of a picked sound is what Enter then does, at any gri
 
   expect promise.contains(story.open_mouth_warning) == (player.app.journey.grip == grip - 1)
   if player.app.draft.clear is not none {
-    expect player.app.notice is some(notice) and promise.contains(story.complaint(notice))
+    expect player.app.complaint is some(complaint)
+      and promise.contains(story.complaint_text(complaint))
   }
 }
