@@ -14,10 +14,11 @@ pub const flight_beats = 18
 // beats, since those stop while the game is suspended or the window is too small.
 const verdict_wait = 500ms
 
+// Typing keeps whether his voice is back, since that's too slow to work out for every frame.
 // A flight keeps what he had before it, so that the screen needn't spoil the verdict.
 // A verdict keeps the time that its flight ended by itself, or none if that was skipped.
 pub type Stage =
-  | typing
+  | typing(has_voice_back: Bool)
   | flight(Turn, grip_before: Size, berries_before: Size)
   | verdict(Turn, arrived_at: Duration?)
   | camp
@@ -32,29 +33,29 @@ pub type Complaint = unknown_word(Text) | refused(Refusal) | refused_meal(MealRe
 pub type App {
   pub readonly seed: Int,
   pub readonly journey: Journey,
-  pub readonly stage: Stage = :typing,
+  pub readonly stage: Stage,
   // How long this stage has lasted. Only the animation depends on it.
   pub readonly beat: Size = 0,
   pub readonly draft: Draft = Draft.new(),
   pub readonly complaint: Complaint? = none,
-  // This is worked out as he's asked for a direction, since it's too slow to do for every frame.
-  pub readonly has_voice_back: Bool,
   pub readonly cover: Cover? = :rules,
   pub readonly has_quit: Bool = false,
 }
   claim suits(@stage, @journey)
-  claim if @stage is :typing { @has_voice_back == not has_fresh_way(@journey) }
   // Nothing that's pressed between directions gets into the next one.
-  claim if @stage is not :typing { @draft.text.is_empty() and @draft.clear is none }
+  claim if @stage is not :typing(_) { @draft.text.is_empty() and @draft.clear is none }
   // Only a key can change the journey or the line. Time can't, and nor can a method that's added.
   claim every pub method except [press] {
     identical(@journey, old @journey) and @draft == old @draft
   }
 
-// He's only asked for a direction while he's flying, and there's no ending until he isn't.
+// He's only asked for a direction while he's flying, and there's no ending until he isn't. What's
+// kept about his voice is never out of date.
 spec fn suits(stage: Stage, journey: Journey) -> Bool {
   match stage {
-    :typing => journey.status() is :flying and journey.place is not :camp
+    :typing(has_voice_back) => journey.status() is :flying
+      and journey.place is not :camp
+      and has_voice_back == not has_fresh_way(journey)
     :camp => journey.place is :camp
     :ending => journey.status() is not :flying
     :flight(_, _, _) | :verdict(_, _) => true
@@ -65,7 +66,7 @@ pub fn App.new(seed: Int) -> App {
   claim result.seed == seed and is_at_start(result)
 
   journey = Journey.new(route.plan(seed), route.plan_side_trips(seed))
-  App { seed, has_voice_back: journey.has_voice_back(), journey }
+  App { seed, stage: stage_for(journey), journey }
 }
 
 // Whether he's setting out, with all of his grip, on the whole route of the app's seed.
@@ -86,7 +87,7 @@ spec fn can_say(draft: Draft, journey: Journey) -> Bool {
 
 // Why Enter would refuse the line as it stands, if it would.
 pub fn App.complaint_about_line(self) -> Complaint? {
-  require @stage is :typing
+  require @stage is :typing(_)
   claim (result is none) == can_say(@draft, @journey)
 
   phrase = @draft.phrase() catch e { return Complaint.unknown_word(e.spelling) }
@@ -95,7 +96,7 @@ pub fn App.complaint_about_line(self) -> Complaint? {
 
 pub fn App.press(edit self, key: Key, now: Duration) {
   spec before = old self
-  spec is_typing = before.cover is none and before.stage is :typing
+  spec is_typing = before.cover is none and before.stage is :typing(_)
   spec speaks = key is :enter and is_typing and can_say(before.draft, before.journey)
   spec is_camping = before.cover is none and before.stage is :camp
   spec eats = key is :char('e' | 'E') and is_camping
@@ -121,14 +122,14 @@ pub fn App.press(edit self, key: Key, now: Duration) {
   // Tab passes up a side trip or leaves a camp, and the next leg starts with an empty line.
   claim if flies_on {
     is_after_flying_on(before.journey, @journey)
-      and @stage is :typing
+      and @stage is :typing(_)
       and @draft.text.is_empty()
       and @draft.clear is none
       and @complaint is none
   }
 
   claim if restarts {
-    @seed == before.seed +% 1 and is_at_start(self) and @stage is :typing and @cover is none
+    @seed == before.seed +% 1 and is_at_start(self) and @stage is :typing(_) and @cover is none
   }
 
   claim restarts or @seed == before.seed
@@ -158,9 +159,9 @@ pub fn App.press(edit self, key: Key, now: Duration) {
   claim before.cover is none or @cover is none or @has_quit
   claim if key is :enter and before.cover is none {
     @cover is none and match before.stage {
-      :typing => speaks or @stage is :typing
+      :typing(_) => speaks or @stage is :typing(_)
       :flight(turn, _, _) => @stage == :verdict(turn, none)
-      :verdict(_, _) => is_too_soon or @stage is :typing | :camp | :ending
+      :verdict(_, _) => is_too_soon or @stage is :typing(_) | :camp | :ending
       :camp | :ending => identical(self, before)
     }
   }
@@ -194,11 +195,11 @@ pub fn App.press(edit self, key: Key, now: Duration) {
 
 fn App.play(edit self, key: Key, now: Duration) {
   match @stage {
-    :typing if key is :tab and @journey.place is :side_trip(_) => @fly_on()
-    :typing => @edit_draft(key)
-    :flight(turn, _, _) => if key is :enter { @begin(:verdict(turn, none)) }
+    :typing(_) if key is :tab and @journey.place is :side_trip(_) => @fly_on()
+    :typing(_) => @edit_draft(key)
+    :flight(turn, _, _) => if key is :enter { @begin(:verdict(turn, none), @journey) }
     :verdict(_, some(arrived_at)) if now - arrived_at < verdict_wait => {}
-    :verdict(_, _) => if key is :enter { @begin(stage_after_verdict(@journey)) }
+    :verdict(_, _) => if key is :enter { @begin(stage_for(@journey), @journey) }
     :camp => match key {
       :char('e' | 'E') => @journey.eat() catch reason { @complaint = :refused_meal(reason) }
       :tab => @fly_on()
@@ -208,9 +209,10 @@ fn App.play(edit self, key: Key, now: Duration) {
   }
 }
 
-fn stage_after_verdict(journey: Journey) -> Stage {
+// What the player is shown next, where he now is.
+fn stage_for(journey: Journey) -> Stage {
   if journey.status() is not :flying { return :ending }
-  if journey.place is :camp { :camp } else { :typing }
+  if journey.place is :camp { :camp } else { :typing(journey.has_voice_back()) }
 }
 
 pub fn App.tick(edit self, now: Duration) {
@@ -219,30 +221,33 @@ pub fn App.tick(edit self, now: Duration) {
     or ((old @stage) is :flight(turn, _, _) and @stage == :verdict(turn, now))
 
   @beat += 1
-  if @stage is :flight(turn, _, _) and @beat > flight_beats { @begin(:verdict(turn, now)) }
+  if @stage is :flight(turn, _, _) and @beat > flight_beats {
+    @begin(:verdict(turn, now), @journey)
+  }
 }
 
-fn App.begin(edit self, take stage: Stage) {
-  proved require @stage is not :typing and suits(stage, @journey)
+// Every stage starts here, with nothing left over from the last. The stage has to suit the journey,
+// so the two are replaced together.
+fn App.begin(edit self, take stage: Stage, take journey: Journey) {
+  proved require suits(stage, journey)
 
-  if stage is :typing { @has_voice_back = @journey.has_voice_back() }
+  @journey = journey
   @stage = stage
-  @beat = 0
-}
-
-fn App.fly_on(edit self) {
-  proved require @stage is :typing | :camp
-
-  @journey.fly_on()
-  @has_voice_back = @journey.has_voice_back()
-  @stage = :typing
   @beat = 0
   @draft = Draft.new()
   @complaint = none
 }
 
+fn App.fly_on(edit self) {
+  proved require @stage is :typing(_) | :camp
+
+  var journey = copy @journey
+  journey.fly_on()
+  @begin(stage_for(journey), journey)
+}
+
 fn App.edit_draft(edit self, key: Key) {
-  proved require @stage is :typing
+  proved require @stage is :typing(_)
 
   // This leaves out the geese's sum over a word or two, and their recursion over one syllable.
   claim never panics except [prelude.Slice.sum, "deep recursion"]
@@ -260,16 +265,13 @@ fn App.edit_draft(edit self, key: Key) {
 
 // A direction that's refused stays on the line, to be mended.
 fn App.speak(edit self) {
-  proved require @stage is :typing
+  proved require @stage is :typing(_)
 
-  grip_before = @journey.grip
-  berries_before = @journey.berries
-  turn = @journey.say(@draft.phrase()) catch _ {
+  var journey = copy @journey
+  turn = journey.say(@draft.phrase()) catch _ {
     @complaint = @complaint_about_line()
     return
   }
 
-  @draft = Draft.new()
-  @stage = :flight(turn, grip_before, berries_before)
-  @beat = 0
+  @begin(:flight(turn, grip_before: @journey.grip, berries_before: @journey.berries), journey)
 }

@@ -120,8 +120,9 @@ fn draw_rules(edit page: Frame, beat: Size) {
 // Each of the screens below draws its own top row, picture, panel and keys.
 fn draw_game(edit page: Frame, app: App) {
   match app.stage {
-    :typing if app.journey.place is :side_trip(trip) => draw_side_trip(edit page, app, trip)
-    :typing => draw_leg(edit page, app)
+    :typing(has_voice_back) if app.journey.place is :side_trip(trip) =>
+      draw_side_trip(edit page, app, trip, has_voice_back)
+    :typing(has_voice_back) => draw_leg(edit page, app, has_voice_back)
     :flight(turn, grip, berries) => draw_flight(edit page, app, turn, grip, berries)
     :verdict(turn, _) => draw_verdict(edit page, app, turn)
     :camp => draw_camp(edit page, app)
@@ -135,12 +136,12 @@ fn draw_game(edit page: Frame, app: App) {
 
 const typing_keys = "Enter say it   ←→ pick one clear sound"
 
-fn draw_leg(edit page: Frame, app: App) {
+fn draw_leg(edit page: Frame, app: App, has_voice_back: Bool) {
   draw_top_row(edit page, app.journey)
   draw_picture(edit page, (edit picture) => {
     scene.draw_landscape(edit picture, app.journey.leg().landscape)
     sky.draw_flyers(edit picture, middle, app.beat)
-    if app.has_voice_back {
+    if has_voice_back {
       draw_in_sky(edit picture, voice_column, story.voice_is_back, good)
     }
   })
@@ -149,14 +150,14 @@ fn draw_leg(edit page: Frame, app: App) {
   draw_keys(edit page, typing_keys)
 }
 
-fn draw_side_trip(edit page: Frame, app: App, trip: SideTrip) {
+fn draw_side_trip(edit page: Frame, app: App, trip: SideTrip, has_voice_back: Bool) {
   draw_top_row(edit page, app.journey)
   draw_picture(edit page, (edit picture) => {
     scene.draw_landscape(edit picture, trip.landscape)
     scene.draw_berry(edit picture, trip.landscape)
     sky.draw_flyers(edit picture, middle, app.beat)
     draw_in_sky(edit picture, terms_column, story.side_trip_terms, accent)
-    if app.has_voice_back {
+    if has_voice_back {
       draw_in_sky(edit picture, voice_column, story.voice_is_back, good)
     }
   })

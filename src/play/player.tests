@@ -160,7 +160,7 @@ pub fn Player.expect_refused(edit self, keys: Str, complaint: Str) {
   @press(keys)
   before = copy @app
   @press(enter)
-  expect @screen.contains(complaint) and @app.stage is :typing
+  expect @screen.contains(complaint) and @app.stage is :typing(_)
   expect @app.draft == before.draft and @app.journey == before.journey
 }
 
@@ -173,7 +173,7 @@ pub type Stop = leg(Size) | side_trip_after(Size) | camp_after(Size) | home
 // test fails if he comes to any other camp or ending on the way.
 pub fn Player.fly_to(edit self, stop: Stop, wins_berries: Bool = false) {
   while not @is_at(stop) {
-    expect @app.stage is :typing
+    expect @app.stage is :typing(_)
     if @app.journey.place is :leg {
       @finish_leg(@next_line())
     } else if wins_berries {
