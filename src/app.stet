@@ -97,15 +97,34 @@ pub fn App.complaint_about_line(self) -> Complaint? {
 pub fn App.press(edit self, key: Key, now: Duration) {
   spec before = old self
   spec is_typing = before.cover is none and before.stage is :typing(_)
-  spec speaks = key is :enter and is_typing and can_say(before.draft, before.journey)
   spec is_camping = before.cover is none and before.stage is :camp
+  spec is_too_soon = before.stage is :verdict(_, some(arrived_at)) and now - arrived_at < 500ms
+  spec enters = key is :enter and before.cover is none
+  spec speaks = enters and is_typing and can_say(before.draft, before.journey)
   spec eats = key is :char('e' | 'E') and is_camping
   spec flies_on =
     key is :tab and (is_camping or (is_typing and before.journey.place is :side_trip(_)))
   spec restarts = key is :tab and before.cover is none and before.stage is :ending
-  spec is_too_soon = before.stage is :verdict(_, some(arrived_at)) and now - arrived_at < 500ms
+
+  // At every stage
 
   claim terminates
+
+  // Only these keys change the seed, the journey or the stage. So a refused line costs nothing,
+  // and no key shortens or lengthens a verdict's wait.
+  claim restarts or @seed == before.seed
+  claim speaks or eats or flies_on or restarts or identical(@journey, before.journey)
+  claim (enters and not is_too_soon) or flies_on or restarts or @stage == before.stage
+
+  // Until it's said or passed up, the line changes only as it's typed.
+  claim speaks or flies_on or match (is_typing, key) {
+    (true, :char(char)) => is_after_char(before.draft, char, @draft)
+    (true, :backspace) => is_after_backspace(before.draft, @draft)
+    (true, :left | :right) => @draft.text == before.draft.text
+    else => @draft == before.draft
+  }
+
+  // While he's asked for a direction
 
   // Enter says just the words on the line, once, with just the sound that was picked made clear.
   claim if speaks {
@@ -117,7 +136,27 @@ pub fn App.press(edit self, key: Key, now: Duration) {
       and berries_before == before.journey.berries
   }
 
-  claim if eats { is_after_meal(before.journey, @journey) }
+  // If he can't say it, he's asked again.
+  claim if enters and is_typing { speaks or @stage is :typing(_) }
+
+  // The player is never stuck: however hoarse he is, typing an open way gets him on, for free.
+  claim if enters
+      and is_typing
+      and before.journey.place is :leg
+      and is_well_spelled(before.draft.text)
+      and is_open_way(before.journey, before.draft.preview()) {
+    @journey.legs_done == before.journey.legs_done + 1 and @journey.grip == before.journey.grip
+  }
+
+  // In a flight or at its verdict
+
+  // Enter moves on, except in the half second after a verdict came up by itself.
+  claim if enters and before.stage is :flight(turn, _, _) { @stage == :verdict(turn, none) }
+  claim if enters and before.stage is :verdict(_, _) {
+    is_too_soon or @stage is :typing(_) | :camp | :ending
+  }
+
+  // At a side trip or a camp
 
   // Tab passes up a side trip or leaves a camp, and the next leg starts with an empty line.
   claim if flies_on {
@@ -128,54 +167,28 @@ pub fn App.press(edit self, key: Key, now: Duration) {
       and @complaint is none
   }
 
-  claim if restarts {
-    @seed == before.seed +% 1 and is_at_start(self) and @stage is :typing(_) and @cover is none
-  }
+  // At a camp, e offers him a berry, and Enter does nothing.
+  claim if eats { is_after_meal(before.journey, @journey) }
+  claim if enters and is_camping { identical(self, before) }
 
-  claim restarts or @seed == before.seed
-
-  // No other key, and no line that's refused, changes anything about the journey.
-  claim speaks or eats or flies_on or restarts or identical(@journey, before.journey)
-
-  // Until it's said or passed up, the line changes only as it's typed.
-  claim speaks or flies_on or match (is_typing, key) {
-    (true, :char(char)) => is_after_char(before.draft, char, @draft)
-    (true, :backspace) => is_after_backspace(before.draft, @draft)
-    (true, :left | :right) => @draft.text == before.draft.text
-    else => @draft == before.draft
-  }
-
-  // The player is never stuck: however hoarse he is, typing an open way gets him on, for free.
-  claim if key is :enter
-      and is_typing
-      and before.journey.place is :leg
-      and is_well_spelled(before.draft.text)
-      and is_open_way(before.journey, before.draft.preview()) {
-    @journey.legs_done == before.journey.legs_done + 1 and @journey.grip == before.journey.grip
-  }
-
-  // Nor can anything hold him for long between directions. Any key clears a cover, and Enter moves
-  // on, except in the half second after a verdict came up by itself, or at a camp or an ending.
-  claim before.cover is none or @cover is none or @has_quit
-  claim if key is :enter and before.cover is none {
-    @cover is none and match before.stage {
-      :typing(_) => speaks or @stage is :typing(_)
-      :flight(turn, _, _) => @stage == :verdict(turn, none)
-      :verdict(_, _) => is_too_soon or @stage is :typing(_) | :camp | :ending
-      :camp | :ending => identical(self, before)
-    }
-  }
-
-  // Nothing else takes a verdict away, or changes how long its wait lasts.
-  claim if key is not :enter or before.cover is not none or is_too_soon {
-    flies_on or restarts or @stage == before.stage
-  }
+  // At an ending
 
   // The key that brings up an ending can't also take it away, however long it's held.
   claim if before.stage is not :ending and @stage is :ending { key is :enter }
   claim if before.stage is :ending and key is :enter {
     identical(self, App { ..before, cover: none })
   }
+
+  // Tab starts the next seed's journey.
+  claim if restarts {
+    @seed == before.seed +% 1 and is_at_start(self) and @stage is :typing(_) and @cover is none
+  }
+
+  // The rules, the question and quitting
+
+  // Any key clears a cover, and Enter never brings one up.
+  claim before.cover is none or @cover is none or @has_quit
+  claim if enters { @cover is none }
 
   // It quits just when the player says yes to the question, or presses Esc at an ending.
   claim before.has_quit
