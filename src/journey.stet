@@ -270,7 +270,7 @@ spec fn is_at_end_of_leg(journey: Journey) -> Bool {
   }
 }
 
-// After a wrong turn on a leg, the geese circle back to it. A side trip only gets one try.
+// Fails with a Refusal if he won't say it.
 pub fn Journey.say(edit self, phrase: Phrase) -> Turn {
   require @status() is :flying, @place is not :camp
   spec leg = (old self).leg()
@@ -306,39 +306,77 @@ pub fn Journey.say(edit self, phrase: Phrase) -> Turn {
   }
 
   if @refusal(phrase) is some(refusal) { fail refusal }
+  turn = @steer(phrase)
+  grip_left = grip_after(@grip, phrase, turn.is_right)
+  if not turn.is_right {
+    @swerve_back(grip_left)
+  } else if @place is :side_trip(_) {
+    @win_berry(grip_left)
+  } else {
+    @finish_leg(phrase.words, grip_left)
+  }
+
+  turn
+}
+
+// Works out what will come of saying this, and changes nothing.
+fn Journey.steer(self, phrase: Phrase) -> Turn {
   landscape = @place.landscape(@leg())
   destination = landscape.destination(phrase)
   is_right = destination == landscape.target_position()
-  prove if phrase.words is [word] and not is_mouth_open { phrase == Phrase { words: [word] } }
-  var turn = Turn {
+  is_trip_due = is_right and @place is :leg and route.legs_before_side_trips.has(@legs_done + 1)
+
+  Turn {
     leg_index: @legs_done,
     place: @place,
     phrase,
     destination,
     is_right,
     open_way: @open_way(),
+    misses_side_trip: is_trip_due and not can_open_mouth(grip_after(@grip, phrase, is_right)),
+  }
+}
+
+// A wrong turn takes whatever grip he has left, if that's less than it costs.
+fn grip_after(grip: Size, phrase: Phrase, is_right: Bool) -> Size {
+  after_speaking = if phrase.clear is none { grip } else { grip - clear_sound_cost }
+  if is_right { after_speaking } else { after_speaking - min(wrong_turn_cost, after_speaking) }
+}
+
+// The geese circle back to the leg, or fly on to it from a side trip, which only gets one try. If
+// he falls, he stays where he fell.
+fn Journey.swerve_back(edit self, grip_left: Size) {
+  proved require @status() is :flying, @place is not :camp, grip_left <= @grip
+
+  @grip = grip_left
+  @has_turned_wrong = true
+  if @grip > 0 { @place = :leg }
+}
+
+fn Journey.win_berry(edit self, grip_left: Size) {
+  proved require @place is :side_trip(_), 0 < grip_left <= @grip
+
+  @grip = grip_left
+  @berries += 1
+  @place = :leg
+}
+
+fn Journey.finish_leg(edit self, words: [Word], grip_left: Size) {
+  proved require @status() is :flying, @place is :leg, 0 < grip_left <= @grip
+
+  @grip = grip_left
+  @legs_done += 1
+  @hoarse_words = words
+  @place = @next_stop()
+}
+
+// Where he goes from the leg that he has just finished.
+fn Journey.next_stop(self) -> Place {
+  if route.legs_before_side_trips.find(@legs_done) is some(index) and can_open_mouth(@grip) {
+    return :side_trip(@side_trips[index])
   }
 
-  if phrase.clear is not none { @grip -= clear_sound_cost }
-  if not is_right {
-    @has_turned_wrong = true
-    @grip -= min(wrong_turn_cost, @grip)
-    if @grip > 0 { @place = :leg }
-  } else if @place is :side_trip(_) {
-    @berries += 1
-    @place = :leg
-  } else {
-    @legs_done += 1
-    @hoarse_words = phrase.words
-    if route.legs_before_side_trips.find(@legs_done) is some(index) {
-      turn.misses_side_trip = not can_open_mouth(@grip)
-      if not turn.misses_side_trip { @place = :side_trip(@side_trips[index]) }
-    } else if route.legs_before_camps.has(@legs_done) and @meal_refusal() is none {
-      @place = :camp
-    }
-  }
-
-  turn
+  if route.legs_before_camps.has(@legs_done) and @meal_refusal() is none { :camp } else { :leg }
 }
 
 // Why he won't eat, if he won't.
