@@ -4,6 +4,7 @@ import ./geese
 import ./journey {
   Journey, Place, Turn, clear_sound_cost, full_grip, grip_per_berry, wrong_turn_cost,
 }
+import ./landscape { Landscape }
 import ./leg { Leg }
 import ./speech { Phrase }
 import ./word { Word }
@@ -64,46 +65,58 @@ pub fn complaint_text(complaint: Complaint) -> Text {
 }
 
 pub fn verdict(leg: Leg, turn: Turn, grip_left: Size) -> Passage {
-  mumble = turn.phrase.mumble()
-  landscape = turn.place.landscape(leg)
-  chosen = landscape.view()[turn.destination]
-  understood = mumble.words.map(heard => geese.closest_word(heard, chosen))
-  var lines: List<Text> = [
-    "He meant {quoted(turn.phrase.words)}, and out came “{mumble.spelling()}”.",
-    "The geese took it for {quoted(understood)}, and flew to the {chosen.name()}.",
-  ]
+  lines = if turn.place is :side_trip(trip) {
+    side_trip_verdict(trip.landscape, turn, grip_left)
+  } else {
+    leg_verdict(leg.landscape, turn, grip_left)
+  }
 
+  Passage { heading: if turn.is_right { "Honk! Right on course" } else { "Wrong turn!" }, lines }
+}
+
+const cost_of_opening = "Opening his mouth cost {clear_sound_cost} grip."
+
+fn leg_verdict(landscape: Landscape, turn: Turn, grip_left: Size) -> List<Text> {
+  var lines: List<Text> = [what_came_out(turn.phrase), where_they_flew(landscape, turn)]
   if turn.phrase.clear is not none {
-    cost = "Opening his mouth cost {clear_sound_cost} grip."
-    if turn.place is :side_trip(_) {
-      lines[0].add(" {cost}")  // This leaves a row for the berry.
-    } else {
-      advice = if turn.is_right {
-        " {quoted(turn.open_way.words)} would have been free."
-      } else {
-        ""
-      }
-
-      lines.push(cost + advice)
-    }
+    advice = if turn.is_right { " {quoted(turn.open_way.words)} would have been free." } else { "" }
+    lines.push(cost_of_opening + advice)
   }
 
-  if not turn.is_right {
-    is_tie = geese.mismatch(mumble, chosen) == geese.mismatch(mumble, landscape.target)
-    reason = if is_tie { "It fit as well, and was nearer." } else { "It was the better fit." }
-    cost = if grip_left == 0 { "the last of his" } else { "{wrong_turn_cost}" }
-    lines.push("{reason} The swerve back costs {cost} grip.")
-  }
-
-  if turn.place is :side_trip(_) {
-    lines.push(if turn.is_right { "He wins a berry!" } else { hint(turn.open_way) })
-  }
-
+  if not turn.is_right { lines.push(why_it_went_wrong(landscape, turn, grip_left)) }
   if turn.misses_side_trip {
     lines.push("He's too weak for the side trip, so the geese fly on.")
   }
 
-  Passage { heading: if turn.is_right { "Honk! Right on course" } else { "Wrong turn!" }, lines }
+  lines
+}
+
+// The cost of opening his mouth shares the first row, to leave a row for the berry.
+fn side_trip_verdict(landscape: Landscape, turn: Turn, grip_left: Size) -> List<Text> {
+  spoken = what_came_out(turn.phrase)
+  first = if turn.phrase.clear is none { spoken } else { "{spoken} {cost_of_opening}" }
+  flown = where_they_flew(landscape, turn)
+  if turn.is_right { return [first, flown, "He wins a berry!"] }
+  [first, flown, why_it_went_wrong(landscape, turn, grip_left), hint(turn.open_way)]
+}
+
+fn what_came_out(phrase: Phrase) -> Text {
+  "He meant {quoted(phrase.words)}, and out came “{phrase.mumble().spelling()}”."
+}
+
+fn where_they_flew(landscape: Landscape, turn: Turn) -> Text {
+  chosen = landscape.view()[turn.destination]
+  understood = turn.phrase.mumble().words.map(heard => geese.closest_word(heard, chosen))
+  "The geese took it for {quoted(understood)}, and flew to the {chosen.name()}."
+}
+
+fn why_it_went_wrong(landscape: Landscape, turn: Turn, grip_left: Size) -> Text {
+  mumble = turn.phrase.mumble()
+  chosen = landscape.view()[turn.destination]
+  is_tie = geese.mismatch(mumble, chosen) == geese.mismatch(mumble, landscape.target)
+  reason = if is_tie { "It fit as well, and was nearer." } else { "It was the better fit." }
+  amount = if grip_left == 0 { "the last of his" } else { "{wrong_turn_cost}" }
+  "{reason} The swerve back costs {amount} grip."
 }
 
 fn hint(way: Phrase) -> Text {
