@@ -30,23 +30,30 @@ pub type Cover = rules | quit_question
 // Why he just refused to say a direction, or to eat a berry.
 pub type Complaint = unknown_word(Text) | refused(Refusal) | refused_meal(MealRefusal)
 
+// A stage, and all that starts afresh with it. To start a stage, replace this whole record.
+pub data StageState {
+  stage: Stage,
+  // How long this stage has lasted. Only the animation depends on it.
+  beat: Size = 0,
+  draft: Draft = Draft.new(),
+  complaint: Complaint? = none,
+}
+
 pub type App {
   pub readonly seed: Int,
   pub readonly journey: Journey,
-  pub readonly stage: Stage,
-  // How long this stage has lasted. Only the animation depends on it.
-  pub readonly beat: Size = 0,
-  pub readonly draft: Draft = Draft.new(),
-  pub readonly complaint: Complaint? = none,
+  pub readonly current: StageState,
   pub readonly cover: Cover? = :rules,
   pub readonly has_quit: Bool = false,
 }
-  claim suits(@stage, @journey)
+  claim suits(@current.stage, @journey)
   // Nothing that's pressed between directions gets into the next one.
-  claim if @stage is not :typing(_) { @draft.text.is_empty() and @draft.clear is none }
+  claim if @current.stage is not :typing(_) {
+    @current.draft.text.is_empty() and @current.draft.clear is none
+  }
   // Only a key can change the journey or the line. Time can't, and nor can a method that's added.
   claim every pub method except [press] {
-    identical(@journey, old @journey) and @draft == old @draft
+    identical(@journey, old @journey) and @current.draft == old @current.draft
   }
 
 // He's only asked for a direction while he's flying, and there's no ending until he isn't. What's
@@ -66,7 +73,7 @@ pub fn App.new(seed: Int) -> App {
   claim result.seed == seed and is_at_start(result)
 
   journey = Journey.new(route.plan(seed), route.plan_side_trips(seed))
-  App { seed, stage: stage_for(journey), journey }
+  App { seed, current: StageState { stage: stage_for(journey) }, journey }
 }
 
 // Whether he's setting out, with all of his grip, on the whole route of the app's seed.
@@ -87,24 +94,26 @@ spec fn can_say(draft: Draft, journey: Journey) -> Bool {
 
 // Why Enter would refuse the line as it stands, if it would.
 pub fn App.complaint_about_line(self) -> Complaint? {
-  require @stage is :typing(_)
-  claim (result is none) == can_say(@draft, @journey)
+  require @current.stage is :typing(_)
+  claim (result is none) == can_say(@current.draft, @journey)
 
-  phrase = @draft.phrase() catch e { return Complaint.unknown_word(e.spelling) }
+  phrase = @current.draft.phrase() catch e { return Complaint.unknown_word(e.spelling) }
   @journey.refusal(phrase).map(reason => Complaint.refused(reason))
 }
 
 pub fn App.press(edit self, key: Key, now: Duration) {
   spec before = old self
-  spec is_typing = before.cover is none and before.stage is :typing(_)
-  spec is_camping = before.cover is none and before.stage is :camp
-  spec is_too_soon = before.stage is :verdict(_, some(arrived_at)) and now - arrived_at < 500ms
+  spec stage_before = before.current.stage
+  spec draft_before = before.current.draft
+  spec is_typing = before.cover is none and stage_before is :typing(_)
+  spec is_camping = before.cover is none and stage_before is :camp
+  spec is_too_soon = stage_before is :verdict(_, some(arrived_at)) and now - arrived_at < 500ms
   spec enters = key is :enter and before.cover is none
-  spec speaks = enters and is_typing and can_say(before.draft, before.journey)
+  spec speaks = enters and is_typing and can_say(draft_before, before.journey)
   spec eats = key is :char('e' | 'E') and is_camping
   spec flies_on =
     key is :tab and (is_camping or (is_typing and before.journey.place is :side_trip(_)))
-  spec restarts = key is :tab and before.cover is none and before.stage is :ending
+  spec restarts = key is :tab and before.cover is none and stage_before is :ending
 
   // At every stage
 
@@ -114,46 +123,46 @@ pub fn App.press(edit self, key: Key, now: Duration) {
   // and no key shortens or lengthens a verdict's wait.
   claim restarts or @seed == before.seed
   claim speaks or eats or flies_on or restarts or identical(@journey, before.journey)
-  claim (enters and not is_too_soon) or flies_on or restarts or @stage == before.stage
+  claim (enters and not is_too_soon) or flies_on or restarts or @current.stage == stage_before
 
   // Until it's said or passed up, the line changes only as it's typed.
   claim speaks or flies_on or match (is_typing, key) {
-    (true, :char(char)) => is_after_char(before.draft, char, @draft)
-    (true, :backspace) => is_after_backspace(before.draft, @draft)
-    (true, :left | :right) => @draft.text == before.draft.text
-    else => @draft == before.draft
+    (true, :char(char)) => is_after_char(draft_before, char, @current.draft)
+    (true, :backspace) => is_after_backspace(draft_before, @current.draft)
+    (true, :left | :right) => @current.draft.text == draft_before.text
+    else => @current.draft == draft_before
   }
 
   // While he's asked for a direction
 
   // Enter says just the words on the line, once, with just the sound that was picked made clear.
   claim if speaks {
-    @stage is :flight(turn, grip_before, berries_before)
-      and spells(before.draft.text, turn.phrase.words)
-      and turn.phrase.clear == before.draft.clear
+    @current.stage is :flight(turn, grip_before, berries_before)
+      and spells(draft_before.text, turn.phrase.words)
+      and turn.phrase.clear == draft_before.clear
       and is_after_turn(before.journey, turn, @journey)
       and grip_before == before.journey.grip
       and berries_before == before.journey.berries
   }
 
   // If he can't say it, he's asked again.
-  claim if enters and is_typing { speaks or @stage is :typing(_) }
+  claim if enters and is_typing { speaks or @current.stage is :typing(_) }
 
   // The player is never stuck: however hoarse he is, typing an open way gets him on, for free.
   claim if enters
       and is_typing
       and before.journey.place is :leg
-      and is_well_spelled(before.draft.text)
-      and is_open_way(before.journey, before.draft.preview()) {
+      and is_well_spelled(draft_before.text)
+      and is_open_way(before.journey, draft_before.preview()) {
     @journey.legs_done == before.journey.legs_done + 1 and @journey.grip == before.journey.grip
   }
 
   // In a flight or at its verdict
 
   // Enter moves on, except in the half second after a verdict came up by itself.
-  claim if enters and before.stage is :flight(turn, _, _) { @stage == :verdict(turn, none) }
-  claim if enters and before.stage is :verdict(_, _) {
-    is_too_soon or @stage is :typing(_) | :camp | :ending
+  claim if enters and stage_before is :flight(turn, _, _) { @current.stage == :verdict(turn, none) }
+  claim if enters and stage_before is :verdict(_, _) {
+    is_too_soon or @current.stage is :typing(_) | :camp | :ending
   }
 
   // At a side trip or a camp
@@ -161,10 +170,10 @@ pub fn App.press(edit self, key: Key, now: Duration) {
   // Tab passes up a side trip or leaves a camp, and the next leg starts with an empty line.
   claim if flies_on {
     is_after_flying_on(before.journey, @journey)
-      and @stage is :typing(_)
-      and @draft.text.is_empty()
-      and @draft.clear is none
-      and @complaint is none
+      and @current.stage is :typing(_)
+      and @current.draft.text.is_empty()
+      and @current.draft.clear is none
+      and @current.complaint is none
   }
 
   // At a camp, e offers him a berry, and Enter does nothing.
@@ -174,14 +183,17 @@ pub fn App.press(edit self, key: Key, now: Duration) {
   // At an ending
 
   // The key that brings up an ending can't also take it away, however long it's held.
-  claim if before.stage is not :ending and @stage is :ending { key is :enter }
-  claim if before.stage is :ending and key is :enter {
+  claim if stage_before is not :ending and @current.stage is :ending { key is :enter }
+  claim if stage_before is :ending and key is :enter {
     identical(self, App { ..before, cover: none })
   }
 
   // Tab starts the next seed's journey.
   claim if restarts {
-    @seed == before.seed +% 1 and is_at_start(self) and @stage is :typing(_) and @cover is none
+    @seed == before.seed +% 1
+      and is_at_start(self)
+      and @current.stage is :typing(_)
+      and @cover is none
   }
 
   // The rules, the question and quitting
@@ -194,27 +206,33 @@ pub fn App.press(edit self, key: Key, now: Duration) {
   claim before.has_quit
     or @has_quit == match before.cover {
       some(cover) => cover is :quit_question and key is :char('y' | 'Y')
-      none => before.stage is :ending and key is :escape
+      none => stage_before is :ending and key is :escape
     }
 
   match (@cover, key) {
     (some(:quit_question), :char('y' | 'Y')) => @has_quit = true
     (some(_), _) => @cover = none
     (none, :char('?')) => @cover = :rules
-    (none, :escape) => if @stage is :ending { @has_quit = true } else { @cover = :quit_question }
+    (none, :escape) => if @current.stage is :ending {
+      @has_quit = true
+    } else {
+      @cover = :quit_question
+    }
     (none, _) => @play(key, now)
   }
 }
 
 fn App.play(edit self, key: Key, now: Duration) {
-  match @stage {
+  match @current.stage {
     :typing(_) if key is :tab and @journey.place is :side_trip(_) => @fly_on()
     :typing(_) => @edit_draft(key)
-    :flight(turn, _, _) => if key is :enter { @begin(:verdict(turn, none), @journey) }
+    :flight(turn, _, _) => if key is :enter {
+      @current = StageState { stage: :verdict(turn, none) }
+    }
     :verdict(_, some(arrived_at)) if now - arrived_at < verdict_wait => {}
-    :verdict(_, _) => if key is :enter { @begin(stage_for(@journey), @journey) }
+    :verdict(_, _) => if key is :enter { @current = StageState { stage: stage_for(@journey) } }
     :camp => match key {
-      :char('e' | 'E') => @journey.eat() catch reason { @complaint = :refused_meal(reason) }
+      :char('e' | 'E') => @journey.eat() catch reason { @current.complaint = :refused_meal(reason) }
       :tab => @fly_on()
       else => {}
     }
@@ -230,47 +248,34 @@ fn stage_for(journey: Journey) -> Stage {
 
 pub fn App.tick(edit self, now: Duration) {
   // Time only ever ends a flight, and the verdict's wait starts at that moment.
-  claim @stage == old @stage
-    or ((old @stage) is :flight(turn, _, _) and @stage == :verdict(turn, now))
+  claim @current.stage == old @current.stage
+    or ((old @current.stage) is :flight(turn, _, _) and @current.stage == :verdict(turn, now))
 
-  @beat += 1
-  if @stage is :flight(turn, _, _) and @beat > flight_beats {
-    @begin(:verdict(turn, now), @journey)
+  @current.beat += 1
+  if @current.stage is :flight(turn, _, _) and @current.beat > flight_beats {
+    @current = StageState { stage: :verdict(turn, now) }
   }
 }
 
-// Every stage starts here, with nothing left over from the last. The stage has to suit the journey,
-// so the two are replaced together.
-fn App.begin(edit self, take stage: Stage, take journey: Journey) {
-  proved require suits(stage, journey)
-
-  @journey = journey
-  @stage = stage
-  @beat = 0
-  @draft = Draft.new()
-  @complaint = none
-}
-
 fn App.fly_on(edit self) {
-  proved require @stage is :typing(_) | :camp
+  proved require @current.stage is :typing(_) | :camp
 
-  var journey = copy @journey
-  journey.fly_on()
-  @begin(stage_for(journey), journey)
+  @journey.fly_on()
+  @current = StageState { stage: stage_for(@journey) }
 }
 
 fn App.edit_draft(edit self, key: Key) {
-  proved require @stage is :typing(_)
+  proved require @current.stage is :typing(_)
 
   // This leaves out the geese's sum over a word or two, and their recursion over one syllable.
   claim never panics except [prelude.Slice.sum, "deep recursion"]
 
-  @complaint = none
+  @current.complaint = none
   match key {
-    :char(char) => @draft.type_char(char)
-    :backspace => @draft.backspace()
-    :left => @draft.move_clear(-1)
-    :right => @draft.move_clear(1)
+    :char(char) => @current.draft.type_char(char)
+    :backspace => @current.draft.backspace()
+    :left => @current.draft.move_clear(-1)
+    :right => @current.draft.move_clear(1)
     :enter => @speak()
     else => {}
   }
@@ -278,13 +283,14 @@ fn App.edit_draft(edit self, key: Key) {
 
 // A direction that's refused stays on the line, to be mended.
 fn App.speak(edit self) {
-  proved require @stage is :typing(_)
+  proved require @current.stage is :typing(_)
 
-  var journey = copy @journey
-  turn = journey.say(@draft.phrase()) catch _ {
-    @complaint = @complaint_about_line()
+  grip_before = @journey.grip
+  berries_before = @journey.berries
+  turn = @journey.say(@current.draft.phrase()) catch _ {
+    @current.complaint = @complaint_about_line()
     return
   }
 
-  @begin(:flight(turn, grip_before: @journey.grip, berries_before: @journey.berries), journey)
+  @current = StageState { stage: :flight(turn, grip_before, berries_before) }
 }

@@ -20,17 +20,17 @@ fn after(keys: Str) -> App {
 
 test "a refused direction can be mended, and what's said is the mended line" {
   var app = after("Shop\r")
-  expect app.complaint == :unknown_word("shop") and app.draft.text == "shop"
+  expect app.current.complaint == :unknown_word("shop") and app.current.draft.text == "shop"
   app.type_in("##ip>>\r")
-  expect app.complaint is none
-  expect app.stage is :flight(turn, 8, 0)
+  expect app.current.complaint is none
+  expect app.current.stage is :flight(turn, 8, 0)
     and turn.phrase.words == [:ship]
     and turn.phrase.mumble().spelling() == "shIg"
 }
 
 test "what's typed in a flight, at a verdict or over the rules isn't said" {
   app = after("boat\rred\rred\r?xship\r")
-  expect app.stage is :flight(turn, 6, 0) and turn.phrase.words == [:ship]
+  expect app.current.stage is :flight(turn, 6, 0) and turn.phrase.words == [:ship]
 }
 
 test "a flight lasts as long, however long he took to type" {
@@ -38,9 +38,9 @@ test "a flight lasts as long, however long he took to type" {
   for _ in 0..100 { app.tick(0s) }
   app.press(:enter, 0s)
   for _ in 0..flight_beats { app.tick(0s) }
-  expect app.stage is :flight(_, _, _)
+  expect app.current.stage is :flight(_, _, _)
   app.tick(0s)
-  expect app.stage is :verdict(_, _)
+  expect app.current.stage is :verdict(_, _)
 }
 
 test "the seed picks the landscapes, and the next journey has the next seed's" {

@@ -98,7 +98,7 @@ fn page_of(app: App) -> Frame {
   var page = Frame.new((width, height))
   match app.cover {
     none => draw_game(edit page, app)
-    some(:rules) => draw_rules(edit page, app.beat)
+    some(:rules) => draw_rules(edit page, app.current.beat)
     some(:quit_question) => {
       draw_game(edit page, app)
       page.put(margin, keys_row, story.quit_question.pad_end(width), bad)
@@ -119,7 +119,7 @@ fn draw_rules(edit page: Frame, beat: Size) {
 
 // Each of the screens below draws its own top row, picture, panel and keys.
 fn draw_game(edit page: Frame, app: App) {
-  match app.stage {
+  match app.current.stage {
     :typing(has_voice_back) if app.journey.place is :side_trip(trip) =>
       draw_side_trip(edit page, app, trip, has_voice_back)
     :typing(has_voice_back) => draw_leg(edit page, app, has_voice_back)
@@ -140,7 +140,7 @@ fn draw_leg(edit page: Frame, app: App, has_voice_back: Bool) {
   draw_top_row(edit page, app.journey)
   draw_picture(edit page, (edit picture) => {
     scene.draw_landscape(edit picture, app.journey.leg().landscape)
-    sky.draw_flyers(edit picture, middle, app.beat)
+    sky.draw_flyers(edit picture, middle, app.current.beat)
     if has_voice_back {
       draw_in_sky(edit picture, voice_column, story.voice_is_back, good)
     }
@@ -155,7 +155,7 @@ fn draw_side_trip(edit page: Frame, app: App, trip: SideTrip, has_voice_back: Bo
   draw_picture(edit page, (edit picture) => {
     scene.draw_landscape(edit picture, trip.landscape)
     scene.draw_berry(edit picture, trip.landscape)
-    sky.draw_flyers(edit picture, middle, app.beat)
+    sky.draw_flyers(edit picture, middle, app.current.beat)
     draw_in_sky(edit picture, terms_column, story.side_trip_terms, accent)
     if has_voice_back {
       draw_in_sky(edit picture, voice_column, story.voice_is_back, good)
@@ -176,7 +176,7 @@ fn draw_flight(edit page: Frame, app: App, turn: Turn, grip_before: Size, berrie
   draw_picture(edit page, (edit picture) => {
     scene.draw_landscape(edit picture, landscape)
     if turn.place is :side_trip(_) { scene.draw_berry(edit picture, landscape) }
-    sky.draw_flight(edit picture, turn.phrase, destination, app.beat)
+    sky.draw_flight(edit picture, turn.phrase, destination, app.current.beat)
   })
 
   draw_heading(edit page, panel_row, "The geese are listening", plain)
@@ -198,7 +198,7 @@ fn draw_verdict(edit page: Frame, app: App, turn: Turn) {
       scene.draw_berry(edit picture, landscape)
     }
 
-    sky.draw_flyers(edit picture, destination, app.beat, face)
+    sky.draw_flyers(edit picture, destination, app.current.beat, face)
     scene.draw_mismatches(edit picture, landscape, turn.phrase.mumble())
   })
 
@@ -210,17 +210,20 @@ fn draw_camp(edit page: Frame, app: App) {
   draw_top_row(edit page, app.journey)
   draw_picture(
     edit page,
-    (edit picture) => sky.draw_camp(edit picture, app.journey.berries, app.beat),
+    (edit picture) => sky.draw_camp(edit picture, app.journey.berries, app.current.beat),
   )
   draw_passage(edit page, story.camp, is_good: true)
-  if app.complaint is some(complaint) { draw_complaint(edit page, complaint) }
+  if app.current.complaint is some(complaint) { draw_complaint(edit page, complaint) }
   draw_keys(edit page, "e eat a berry   Tab fly on")
 }
 
 fn draw_ending(edit page: Frame, app: App) {
   is_home = app.journey.status() is :home
   draw_top_row(edit page, app.journey)
-  draw_picture(edit page, (edit picture) => sky.draw_ending(edit picture, is_home, app.beat))
+  draw_picture(
+    edit page,
+    (edit picture) => sky.draw_ending(edit picture, is_home, app.current.beat),
+  )
   draw_passage(edit page, story.ending(app.journey), is_good: is_home)
   draw_keys(edit page, "Tab new journey")
 }
@@ -279,14 +282,14 @@ fn draw_draft(edit page: Frame, app: App) {
   page.put(margin, sounds_row, "Its sounds", muted)
   page.put(margin, noises_row, "Geese hear", muted)
 
-  page.put(draft_column, line_row, app.draft.text, Style { bold: true })
+  page.put(draft_column, line_row, app.current.draft.text, Style { bold: true })
   page.append(" ", Style { reverse: true })
 
-  phrase = app.draft.preview()
+  phrase = app.current.draft.preview()
   draw_sounds(edit page, phrase)
 
   // Once a sound is picked, the line is finished, since any edit would drop that choice.
-  shown = if phrase.clear is none { app.complaint } else { app.complaint_about_line() }
+  shown = if phrase.clear is none { app.current.complaint } else { app.complaint_about_line() }
   if shown is some(complaint) {
     draw_complaint(edit page, complaint)
   } else if phrase.clear is not none {

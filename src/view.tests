@@ -69,7 +69,7 @@ test "whatever is typed, the whole line is in sight, with room for the cursor" (
   var player = Player.new()
   for (piece, count) in runs {
     player.press(pieces[piece % pieces.size].repeat(count % 100))
-    expect player.line_shown() == player.app.draft.text.trim()
-    expect draft_column + player.app.draft.text.size < width
+    expect player.line_shown() == player.app.current.draft.text.trim()
+    expect draft_column + player.app.current.draft.text.size < width
   }
 }

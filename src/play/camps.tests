@@ -24,7 +24,7 @@ test "at a camp, e eats a berry, and only Tab flies on" {
   expect player.screen.contains("Camp")
   player.press(tab)
   expect player.screen.contains("Leg 4 of 12") and player.screen.contains("Berries 0  Grip 8")
-  expect player.app.draft.text == ""
+  expect player.app.current.draft.text == ""
 }
 
 test "with no berry he can't eat, and the camp says so" {

@@ -79,8 +79,8 @@ test "what the screen says of a picked sound is what Enter then does, at any gri
   player.press(enter)
 
   expect promise.contains(story.open_mouth_warning) == (player.app.journey.grip == grip - 1)
-  if player.app.draft.clear is not none {
-    expect player.app.complaint is some(complaint)
+  if player.app.current.draft.clear is not none {
+    expect player.app.current.complaint is some(complaint)
       and promise.contains(story.complaint_text(complaint))
   }
 }

@@ -83,7 +83,7 @@ test "other keys, chords and pastes neither change the line nor say it" {
   )
   player.redraw()
   expect player.screen.contains("“Boog”")
-  expect player.app.draft == before.draft and player.app.journey == before.journey
+  expect player.app.current.draft == before.current.draft and player.app.journey == before.journey
 }
 
 type Move = planned_way | other_word(u8) | keys(u8) | wait
@@ -104,8 +104,8 @@ test "whatever is pressed, only words, eating and Tab change his grip or his pla
       :wait => ""
     }
 
-    meals = if player.app.stage is :camp { pressed.count("e") } else { 0 }
-    restarts = pressed == tab and player.app.stage is :ending and player.app.cover is none
+    meals = if player.app.current.stage is :camp { pressed.count("e") } else { 0 }
+    restarts = pressed == tab and player.app.current.stage is :ending and player.app.cover is none
     seed = player.app.seed
     player.session.advance(beat_length)
     player.press(pressed)

@@ -97,7 +97,7 @@ pub fn Player.press(edit self, keys: Str) {
   @redraw()
 }
 
-pub fn Player.erase_line(edit self) { @press(backspace.repeat(@app.draft.text.size)) }
+pub fn Player.erase_line(edit self) { @press(backspace.repeat(@app.current.draft.text.size)) }
 
 // Lets time pass, with each timer firing when it's due.
 pub fn Player.wait(edit self, time: Duration) {
@@ -115,19 +115,19 @@ pub fn Player.wait(edit self, time: Duration) {
 // Presses these keys, says what's then on the line, and stops at the start of the flight.
 pub fn Player.take_off(edit self, keys: Str = "") {
   @press(keys + enter)
-  expect @app.stage is :flight(_, _, _)
+  expect @app.current.stage is :flight(_, _, _)
 }
 
 // Stops at the instant that the verdict comes up.
 pub fn Player.watch_flight(edit self) {
-  while @app.stage is :flight(_, _, _) {
+  while @app.current.stage is :flight(_, _, _) {
     @wait(@session.next_timeout() else panic("the flight has stalled"))
   }
 }
 
 pub fn Player.skip_flight(edit self) {
   @press(enter)
-  expect @app.stage is :verdict(_, _)
+  expect @app.current.stage is :verdict(_, _)
 }
 
 // Takes off and skips the flight, so that the verdict is on the screen.
@@ -137,7 +137,7 @@ pub fn Player.say(edit self, keys: Str = "") {
 }
 
 pub fn Player.leave_verdict(edit self) {
-  expect @app.stage is :verdict(_, _)
+  expect @app.current.stage is :verdict(_, _)
   @press(enter)
 }
 
@@ -160,8 +160,8 @@ pub fn Player.expect_refused(edit self, keys: Str, complaint: Str) {
   @press(keys)
   before = copy @app
   @press(enter)
-  expect @screen.contains(complaint) and @app.stage is :typing(_)
-  expect @app.draft == before.draft and @app.journey == before.journey
+  expect @screen.contains(complaint) and @app.current.stage is :typing(_)
+  expect @app.current.draft == before.current.draft and @app.journey == before.journey
 }
 
 // Many turns
@@ -173,7 +173,7 @@ pub type Stop = leg(Size) | side_trip_after(Size) | camp_after(Size) | home
 // test fails if he comes to any other camp or ending on the way.
 pub fn Player.fly_to(edit self, stop: Stop, wins_berries: Bool = false) {
   while not @is_at(stop) {
-    expect @app.stage is :typing(_)
+    expect @app.current.stage is :typing(_)
     if @app.journey.place is :leg {
       @finish_leg(@next_line())
     } else if wins_berries {
@@ -235,7 +235,7 @@ pub fn Player.line_shown(self) -> Text {
 
 // What the verdict says under this thing, such as "1 mi, fits" or "3 mi, 2 off".
 pub fn Player.caption_under(self, thing: Thing) -> Text {
-  :verdict(turn, _) = @app.stage else panic("there's no verdict")
+  :verdict(turn, _) = @app.current.stage else panic("there's no verdict")
   landscape = turn.place.landscape(@app.journey.legs[turn.leg_index])
   position =
     landscape.view().find_where(landmark => landmark.thing == thing) else panic("not in view")

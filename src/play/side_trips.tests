@@ -131,7 +131,7 @@ test "a refused line doesn't use up the try, and Tab passes up a side trip but n
     player.press(tab)
     expect player.screen.contains("Leg 3 of 12") and player.screen.contains("» bull «")
     expect player.screen.contains("Berries 0  Grip 8")
-    expect not player.screen.contains("dukc") and player.app.draft.text == ""
+    expect not player.screen.contains("dukc") and player.app.current.draft.text == ""
   }
 }
 

@@ -62,7 +62,9 @@ test "the costs in a verdict add up to the grip that he lost, at any grip" {
     for arrow in ["", right, left] {
       var player = start.fork()
       player.press(line + arrow + enter)
-      if player.app.stage is :flight(_, _, _) { player.skip_flight() }  // He may have refused it.
+
+      // He may have refused it.
+      if player.app.current.stage is :flight(_, _, _) { player.skip_flight() }
 
       panel = player.panel()
       charged = panel.words().filter_map(word => word.to_int()).sum()
@@ -90,7 +92,7 @@ test "an Enter that's just too late to skip the flight doesn't throw the verdict
   expect player.screen.contains("Wrong turn!")
   player.press(enter)
   expect player.screen.contains("Send the geese") and player.screen.contains("Grip 6")
-  expect player.app.draft.text == ""
+  expect player.app.current.draft.text == ""
 }
 
 test "there's no wait after a flight that's skipped" {

@@ -186,7 +186,7 @@ fn Player.expect_whole_scene(self) {
   landscape = @app.journey.place.landscape(@app.journey.leg())
   var picture = Frame.new((scene.width, scene.height))
   scene.draw_landscape(edit picture, landscape)
-  sky.draw_flyers(edit picture, scene.width / 2, @app.beat)
+  sky.draw_flyers(edit picture, scene.width / 2, @app.current.beat)
   if @app.journey.place is :side_trip(_) {
     scene.draw_berry(edit picture, landscape)
     expect story.side_trip_terms.all(line => @screen.contains(line))
