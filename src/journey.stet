@@ -305,6 +305,10 @@ pub fn Journey.say(edit self, phrase: Phrase) -> Turn {
     succeeds and @berries == old @berries + 1 and @grip == old @grip - 1
   }
 
+  // SideTrip claims that no `Phrase { words: [word] }` gets there. To see that no berry is won with
+  // his mouth shut, the prover has to see that this phrase is one of those.
+  prove if phrase.words is [word] and not is_mouth_open { phrase == Phrase { words: [word] } }
+
   if @refusal(phrase) is some(refusal) { fail refusal }
   turn = @steer(phrase)
   grip_left = grip_after(@grip, phrase, turn.is_right)
