@@ -59,7 +59,7 @@ A *complaint* says why he refused to say a line or to eat. A *verdict* is the sc
 - Passing up a side trip empties the line, and takes away any complaint.
 - A side trip's verdict offers no free word. After a wrong turn it names a word and a sound that would have worked, and so does the ending if he fell there. If the word has that sound twice, it says which.
 - With 1 grip he's too weak for a side trip, and the verdict before it says so. It isn't offered later.
-- He stays at a camp until Tab, even with nothing left to eat. A berry eaten with 7 grip is used up, and gives 1.
+- He stays at a camp until Tab, even with nothing left to eat. A capital E eats too. A berry eaten with 7 grip is used up, and gives 1.
 - He won't eat with no berry or with 8 grip, and the complaint stays until he flies on. If both are so, it says that he has no berry.
 
 **Endings and the screen**
